@@ -1,0 +1,16 @@
+# Notes
+
+## Open questions
+- **Which file format?** SPEC.md says only "uncompressed" and "grayscale". The command takes 8-bit
+  binary PGM (P5, with 255 as white) and refuses anything else, so TIFF files have to be converted,
+  and 16-bit pictures can't be marked.
+- **Should the note of an edited picture still be readable?** For now it isn't. One checksum covers
+  the note and the original pixels, and if it doesn't match, neither is given out.
+
+## Rules that must always hold
+1. From the marked picture alone, I get back my exact note and every original pixel.
+2. No pixel wraps around: a bright one never turns dark, nor a dark one bright.
+3. My picture is marked with the gentlest tried threshold that fits the note and its bookkeeping.
+4. A note that won't fit is refused, and nothing is written.
+5. I'm never handed a wrong note or a wrong "original" from an unmarked or edited picture.
+6. No file of mine is ever overwritten or left half written.
