@@ -1,0 +1,84 @@
+// Hides a payload in a run of pixels at one threshold, and recovers both.
+//
+// The carriers hold the payload, then the flags (see pairs.stet), and then zeros. Marking stops
+// after the first block at which the carriers outnumber the flags by the payload's bits. Both can
+// be counted in the marked pixels too, so recovery stops at the same block without being told.
+import ./blocks { Block, block_count }
+import ./dealing { Collector, Dealer }
+import ./pairs { Threshold }
+
+// How a payload of some size will be hidden: in how many blocks, and with which flags.
+pub type Plan { pub readonly threshold: Threshold, blocks: Size, flags: List<u8> }
+
+// `room` is the size of the largest payload that would have fit, in bytes.
+pub type Survey = fits(Plan) | too_small(room: Int)
+
+pub simd fn survey(pixels: [u8], threshold: Threshold, payload_size: Size) -> Survey {
+  var flags = Collector.new(), spare_bits = 0, most_bits = 0
+  for index in 0..block_count(pixels) {
+    block = Block.load(pixels, index)
+    carriers = block.mask(pair => pair.can_carry(threshold))
+    flagged = block.mask(pair => pair.needs_flag(threshold))
+    if flagged != 0 {
+      flags.collect(block.mask(pair => pair.is_stuck(threshold)), flagged)
+    }
+
+    spare_bits += carriers.count_ones() - flagged.count_ones()
+    if spare_bits >= 8 * payload_size {
+      return :fits(Plan { threshold, blocks: index + 1, flags: flags.finish() })
+    }
+
+    most_bits = max(most_bits, spare_bits)
+  }
+
+  :too_small(most_bits / 8)
+}
+
+// The plan has to come from a survey of these pixels, for a payload of this size.
+pub simd fn hide(edit pixels: [u8], plan: Plan, take payload: List<u8>) {
+  threshold = plan.threshold
+  payload.extend(plan.flags)
+  var dealer = Dealer.new(payload)
+  for index in 0..plan.blocks {
+    block = Block.load(pixels, index)
+    bits = dealer.deal(block.mask(pair => pair.can_carry(threshold)))
+    block.map(bits, (pair, bit) => pair.marked(threshold, bit)).store(edit pixels, index)
+  }
+}
+
+// Returns the payload and restores the pixels. If they have no room for a payload of this size, it
+// returns none and leaves them alone. It can't tell whether they were really marked.
+pub fn recover(edit pixels: [u8], threshold: Threshold, payload_size: Size) -> List<u8>? {
+  (stream, blocks) = try read_stream(pixels, threshold, payload_size)
+  restore(edit pixels, threshold, blocks, stream[payload_size..])
+  var payload = stream
+  payload.truncate(payload_size)
+  payload
+}
+
+// Returns all that the carriers hold, and the number of blocks that were marked.
+simd fn read_stream(pixels: [u8], threshold: Threshold, payload_size: Size) -> (List<u8>, Size)? {
+  var stream = Collector.new(), spare_bits = 0
+  for index in 0..block_count(pixels) {
+    block = Block.load(pixels, index)
+    carriers = block.mask(pair => pair.is_carrier(threshold))
+    flagged = block.mask(pair => pair.has_flag(threshold))
+    stream.collect(block.mask(pair => pair.bit()), carriers)
+
+    spare_bits += carriers.count_ones() - flagged.count_ones()
+    if spare_bits >= 8 * payload_size { return (stream.finish(), index + 1) }
+  }
+
+  none
+}
+
+simd fn restore(edit pixels: [u8], threshold: Threshold, blocks: Size, flags: [u8]) {
+  var dealer = Dealer.new(flags)
+  for index in 0..blocks {
+    block = Block.load(pixels, index)
+    flagged = block.mask(pair => pair.has_flag(threshold))
+    stuck = if flagged == 0 { 0 } else { dealer.deal(flagged) }
+    restored = block.map(stuck, (pair, was_stuck) => pair.restored(threshold, was_stuck))
+    restored.store(edit pixels, index)
+  }
+}
