@@ -4,7 +4,7 @@
 //   3 bytes  "PN1"
 //   1 byte   the threshold
 //   8 bytes  the note's size in bytes, little-endian
-//   4 bytes  the CRC-32 of the original pixels followed by the note, little-endian
+//   4 bytes  the CRC-32 of the threshold, the original pixels and the note, little-endian
 import ./pairs { Threshold }
 
 const signature = "PN1"

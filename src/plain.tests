@@ -69,3 +69,14 @@ fn marked(pixels: [u8], threshold: Int, pairs: Int, stream: [Int]) -> List<u8> {
 
   out
 }
+
+// Returns the first threshold at which a note fits beside the 16 bytes of bookkeeping.
+pub fn gentlest_threshold(pixels: [u8], note_size: Size) -> Int? {
+  if pixels.size < 128 { return none }
+  payload = List.filled(16 + note_size, u8(0))
+  for threshold in [1, 2, 3, 4, 6, 8, 12, 16, 24, 32] {
+    if hidden(pixels[128..], threshold, payload) is not none { return threshold }
+  }
+
+  none
+}

@@ -14,6 +14,8 @@ pub type Plan { pub readonly threshold: Threshold, blocks: Size, flags: List<u8>
 pub type Survey = fits(Plan) | too_small(room: Int)
 
 pub simd fn survey(pixels: [u8], threshold: Threshold, payload_size: Size) -> Survey {
+  claim if result is :fits(plan) { plan.threshold == threshold }
+
   var flags = Collector.new(), spare_bits = 0, most_bits = 0
   for index in 0..block_count(pixels) {
     block = Block.load(pixels, index)

@@ -1,0 +1,84 @@
+// Embeds a note in a picture's pixels, and extracts it again.
+//
+// The first pixels hold the header, and the rest are paired up to hide a payload: the bits that the
+// header replaced, followed by the note.
+import crc
+import ./header { Header }
+import ./pairs { Threshold }
+import ./sweeps { Plan }
+
+// Above 32, the flags soon cost more bits than the extra carriers bring.
+const thresholds: [Threshold; 10] = [1, 2, 3, 4, 6, 8, 12, 16, 24, 32]
+
+// `room` is the size of the largest note that would fit, or none if even an empty one wouldn't.
+pub data WontFit { room: Size? }
+
+pub type Unreadable = no_note | damaged
+
+// Marks the pixels, and returns the threshold that it took.
+pub fn embed(edit pixels: [u8], note: [u8]) -> Threshold fails WontFit {
+  // A refusal leaves the picture as it was.
+  claim if fails { pixels == old pixels }
+
+  if pixels.size < header.pixel_count { fail WontFit { room: none } }
+  plan = gentlest_plan(pixels[header.pixel_count..], note.size)
+  fields = Header {
+    threshold: plan.threshold,
+    note_size: note.size,
+    checksum: checksum(plan.threshold, pixels, note),
+  }
+
+  payload = concat([header.read_low_bits(pixels), note])
+  sweeps.hide(edit pixels[header.pixel_count..], plan, payload)
+  header.write_low_bits(edit pixels, fields.encode())
+  plan.threshold
+}
+
+// A higher threshold doesn't always have more room, so each is tried in turn.
+fn gentlest_plan(paired: [u8], note_size: Size) -> Plan fails WontFit {
+  // It gives up only if no threshold fits. Otherwise its choice fits, and no gentler one does.
+  claim fails == thresholds.all(threshold => not fits(paired, threshold, note_size))
+  claim if succeeds {
+    thresholds.has(result.threshold) and fits(paired, result.threshold, note_size)
+  }
+
+  claim if succeeds {
+    every threshold in thresholds {
+      if threshold < result.threshold { not fits(paired, threshold, note_size) }
+    }
+  }
+
+  var most_room = 0
+  for threshold in thresholds {
+    match sweeps.survey(paired, threshold, header.byte_count + note_size) {
+      :fits(plan) => return plan
+      :too_small(room) => most_room = max(most_room, room)
+    }
+  }
+
+  fail WontFit { room: Size.of(most_room - header.byte_count) }
+}
+
+fn fits(paired: [u8], threshold: Threshold, note_size: Size) -> Bool {
+  sweeps.survey(paired, threshold, header.byte_count + note_size) is :fits(_)
+}
+
+// Returns the note, and restores the original pixels. After a failure, the pixels are of no use.
+pub fn extract(edit pixels: [u8]) -> List<u8> fails Unreadable {
+  if pixels.size < header.pixel_count { fail :no_note }
+  fields = header.decode(header.read_low_bits(pixels)) else fail :no_note
+  if fields.note_size > pixels.size { fail :damaged }
+
+  payload_size = header.byte_count + fields.note_size
+  payload = sweeps.recover(edit pixels[header.pixel_count..], fields.threshold, payload_size)
+    else fail :damaged
+  header.write_low_bits(edit pixels, payload[..header.byte_count])
+  note = payload[header.byte_count..]
+  if checksum(fields.threshold, pixels, note) != fields.checksum { fail :damaged }
+  note
+}
+
+// A flat picture reads the same at several thresholds, so an edit there shows only in the checksum.
+fn checksum(threshold: u8, pixels: [u8], note: [u8]) -> u32 {
+  crc.crc32(crc.crc32(crc.crc32(0, [threshold]), pixels), note)
+}

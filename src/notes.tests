@@ -1,0 +1,121 @@
+import ./plain
+import ./samples { Scene, noise }
+
+// Returns the threshold that was used, or none if the note was refused.
+fn check_embedding(original: [u8], note: [u8]) -> Int? {
+  expected = plain.gentlest_threshold(original, note.size)
+  var pixels = copy original
+  threshold = embed(edit pixels, note) catch _ {
+    expect expected is none
+    return none
+  }
+
+  expect expected == Int(threshold)
+  for at, pixel in pixels {
+    expect (Int(pixel) - original[at]).abs() <= (Int(threshold) + 1) / 2
+  }
+
+  expect extract(edit pixels) == note
+  expect pixels == original
+  Int(threshold)
+}
+
+fn room_in(original: [u8]) -> Size? {
+  var pixels = copy original
+  _ = embed(edit pixels, List.filled(pixels.size, u8(0))) catch refusal { return refusal.room }
+  panic("no picture holds a byte in each pixel")
+}
+
+test "a note takes the gentlest threshold, and comes back with every pixel" (
+  scene: Scene,
+  note: List<u8>,
+) {
+  _ = check_embedding(scene.pixels(), note)
+}
+
+test "a refusal names the largest note that fits" (scene: Scene) {
+  pixels = scene.pixels()
+  if room_in(pixels) is some(room) {
+    expect check_embedding(pixels, noise(scene.seed, room)) is not none
+    expect check_embedding(pixels, noise(scene.seed, room + 1)) is none
+  } else {
+    expect check_embedding(pixels, "") is none
+  }
+}
+
+test "each threshold is used when the one before it is too gentle" {
+  (difference, threshold) = each(
+    (0, 1),
+    (1, 2),
+    (2, 3),
+    (3, 4),
+    (4, 6),
+    (6, 8),
+    (8, 12),
+    (12, 16),
+    (16, 24),
+    (24, 32),
+    (31, 32),
+  )
+  pixels = List.filled_by(600, at => u8(if at % 2 == 0 { 110 + difference } else { 110 }))
+  expect check_embedding(pixels, "SF 1042") == threshold
+}
+
+test "a flat picture holds a bit in each pair, less the bookkeeping" {
+  expect room_in(List.filled(128 + 16 * (16 + 5), u8(90))) == 5
+  expect room_in(List.filled(384, u8(90))) == 0
+  expect room_in(List.filled(each(0, 1, 127, 128, 129, 383), u8(90))) is none
+}
+
+test "black, white and pure noise have no room" {
+  expect room_in(List.filled(4000, u8(each(0, 255)))) is none
+  expect room_in(noise(1, 4000)) is none
+}
+
+test "a blown-out sky costs no room" {
+  ground = List.filled(1000, u8(90))
+  picture = List.filled(128 + 4000, u8(255)) + ground
+  expect room_in(picture) == room_in(List.filled(128, u8(90)) + ground)
+  expect check_embedding(picture, "SF 1042") == 1
+}
+
+test "a marked picture can be marked again, and the last note comes off first" {
+  original = List.filled(2000, u8(90))
+  var pixels = copy original
+  _ = embed(edit pixels, "first")
+  _ = embed(edit pixels, "second")
+  expect extract(edit pixels) == "second".bytes
+  expect extract(edit pixels) == "first".bytes
+  expect pixels == original
+}
+
+test "an unmarked picture has no note" (scene: Scene) {
+  var pixels = scene.pixels()
+  expect extract(edit pixels) fails :no_note
+}
+
+test "an edit to any pixel is refused, unless it only hits the padding after the note" {
+  original = List.filled_by(601, at => u8(100 + (at / 2) % 7))
+  var marked = copy original
+  _ = embed(edit marked, "SF 1042")
+  flip = u8(each(1, 2, 128))
+  for at in 0..marked.size {
+    var pixels = copy marked
+    pixels[at] ^= flip
+
+    // The payload fills 184 of the 192 pairs in 6 blocks. Raising a left pixel in one of the other
+    // 8 just sets a spare bit.
+    if 128 + 2 * 184 <= at < 128 + 6 * 64 and at % 2 == 0 and pixels[at] == marked[at] + 1 {
+      expect extract(edit pixels) == "SF 1042".bytes
+      expect pixels == original
+    } else {
+      expect extract(edit pixels) fails _
+    }
+  }
+}
+
+test "a forged header is refused, whatever it says" (scene: Scene, fields: Header) {
+  var pixels = List.filled(128, u8(90)) + scene.pixels()
+  header.write_low_bits(edit pixels, fields.encode())
+  expect extract(edit pixels) fails :damaged
+}
