@@ -1,0 +1,56 @@
+// Finds the pixels in a binary PGM file: "P5", the width, the height and the value of white, then
+// one whitespace byte and the pixels. A comment runs from # to the end of its line.
+must not panic
+
+// Where the pixels are. The bytes around them are kept as they are.
+pub data Raster { start: Size, end: Size }
+
+pub table Problem | message: LogLine {
+  not_pgm         | "it isn't a binary PGM picture (P5)"
+  bad_header      | "its PGM header is damaged"
+  not_8_bit       | "only 8-bit pictures, with 255 as white, are supported"
+  truncated       | "it has fewer pixels than its header says"
+}
+
+const whitespace = ascii_set(" \t\n\r\u{b}\u{c}")
+const digits = ascii_set("0123456789")
+
+pub fn find_raster(file: [u8]) -> Raster fails Problem {
+  claim if succeeds { result.start < result.end <= file.size }
+
+  if not file.starts_with("P5") { fail :not_pgm }
+  (width, after_width) = read_number(file, after_separator(file, 2))
+  (height, after_height) = read_number(file, after_width)
+  (white, start) = read_number(file, after_height)
+  if width == 0 or height == 0 { fail :bad_header }
+  if white != 255 { fail :not_8_bit }
+
+  count = width.checked_mul(height) else fail :truncated
+  if count > file.size - start { fail :truncated }
+  Raster { start, end: start + count }
+}
+
+// Returns the next number, and the position after the one separator that ends it.
+fn read_number(file: [u8], from: Size) -> (Size, Size) fails Problem {
+  require from <= file.size
+  claim if succeeds { result.1 <= file.size }
+
+  var start = from
+  while start < file.size and not digits.has(file[start]) { start = after_separator(file, start) }
+  end = file.skip(start, digits)
+  number = file[start..end].parse_digits(10) else fail :bad_header
+  (Size.of(number) else fail :bad_header, after_separator(file, end))
+}
+
+// A separator is a whitespace byte, or a comment with the byte that ends its line.
+fn after_separator(file: [u8], at: Size) -> Size fails Problem {
+  claim if succeeds { at < result <= file.size }
+
+  var last = at
+  if file.get(at) == '#' {
+    while last < file.size and file[last] != '\n' and file[last] != '\r' { last += 1 }
+  }
+
+  if last >= file.size or not whitespace.has(file[last]) { fail :bad_header }
+  last + 1
+}
