@@ -5,6 +5,9 @@ import system
 import ./notes
 import ./pgm
 
+// No file is replaced or removed.
+claim never uses files except [files.read, io.save_new]
+
 // Tucks a note into a grayscale photograph, and later removes it to restore the original pixels.
 data Options { command: Command }
 
@@ -29,6 +32,9 @@ Extract is cli.Cli { restore as "--restore FILE" }
 type Failure = refused(Text) | bad_input(Text) | write_failed(Text)
 
 fn embed(picture: cli.File, marked: cli.File, options: Embed) {
+  // Nothing is written unless the note went in.
+  claim before io.save_new(_, _) { notes.embed returned _ }
+
   note = read_note(options)
   var file = read(picture)
   raster = find_raster(picture, file)
@@ -41,6 +47,10 @@ fn embed(picture: cli.File, marked: cli.File, options: Embed) {
 }
 
 fn extract(marked: cli.File, options: Extract) {
+  // Nothing is written or printed unless a note came out, which takes a matching checksum.
+  claim before io.save_new(_, _) { notes.extract returned _ }
+  claim before io.write_stdout(_) { notes.extract returned _ }
+
   var file = read(marked)
   raster = find_raster(marked, file)
   note = notes.extract(edit file[raster.start..raster.end]) catch reason {

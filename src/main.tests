@@ -1,5 +1,7 @@
 // These tests run the real main on a simulated machine.
-import server/scenarios { CommandResult, read_file_bytes, run_command, write_file }
+import server/scenarios {
+  CommandResult, check_all_or_nothing, check_concurrent, read_file_bytes, run_command, write_file,
+}
 
 // A gentle slope, with a comment before it and a stray byte after it. It has room for 36 bytes.
 fn photograph() -> List<u8> {
@@ -93,4 +95,27 @@ test "bad input and bad options exit with 2" with scenarios {
       expect outcome.stderr.contains("give either --note or --note-file")
     }
   })
+}
+
+table Writer  | arguments: Str {
+  first_note  | "embed dig.pgm out.pgm --note first"
+  second_note | "embed dig.pgm out.pgm --note second"
+  restore     | "extract marked.pgm --restore out.pgm"
+}
+
+fn with_marked_picture(scene: fn()) {
+  with_tool(() => {
+    expect run_command("embed dig.pgm marked.pgm --note x").exit_code == 0
+    scene()
+  })
+}
+
+test "whatever fails, the new file is whole or absent" with scenarios {
+  writer = each(Writer.first_note, Writer.restore)
+  with_marked_picture(() => check_all_or_nothing(writer.arguments))
+}
+
+test "two commands that write one name act as if one ran after the other" with scenarios {
+  other = each(Writer.second_note, Writer.restore)
+  with_marked_picture(() => check_concurrent(Writer.first_note.arguments, other.arguments))
 }
