@@ -1,0 +1,66 @@
+#!/usr/bin/env python3
+# Runs a 100-megapixel picture through the built program, $PROGRAM, with a short note and with the
+# longest that fits. This is what tries the real vector instructions, and it prints the times.
+import os
+import random
+import re
+import subprocess
+import time
+
+WIDTH, HEIGHT = 11_649, 8_741  # Both are odd, so pairs cross rows and a pixel is left over.
+rng = random.Random(1)
+
+
+def picture():
+    """Grainy soil, which runs from clipped black to clipped white, with specks of both."""
+
+    def pixel(x):
+        if rng.random() < 0.002:
+            return rng.choice([0, 255])
+        return min(max(round(x * 295 / WIDTH - 20 + rng.gauss(0, 4)), 0), 255)
+
+    rows = [bytes(pixel(x) for x in range(WIDTH)) for _ in range(31)]
+    return b"P5\n%d %d\n255\n" % (WIDTH, HEIGHT) + b"".join(rng.choices(rows, k=HEIGHT))
+
+
+def write(name, data):
+    with open(name, "wb") as file:
+        file.write(data)
+
+
+def read(name):
+    with open(name, "rb") as file:
+        return file.read()
+
+
+def run(exit_code, arguments):
+    start = time.monotonic()
+    done = subprocess.run([os.environ["PROGRAM"], *arguments.split()], capture_output=True)
+    print(f"{time.monotonic() - start:.2f} s  {arguments}")
+    assert done.returncode == exit_code, (done.returncode, done.stderr)
+    return done
+
+
+def embed(exit_code, note):
+    write("note", note)
+    return run(exit_code, "embed dig.pgm marked.pgm --note-file note")
+
+
+def check_round_trip(note):
+    print(embed(0, note).stdout.decode(), end="")
+    assert run(0, "extract marked.pgm --restore back.pgm").stdout == note
+    assert read("back.pgm") == original
+    os.remove("marked.pgm")
+    os.remove("back.pgm")
+
+
+original = picture()
+write("dig.pgm", original)
+check_round_trip(b"SF 1042")
+
+refusal = embed(1, bytes(len(original) // 8)).stderr.decode()
+room = int(re.search(r"room for ([\d,]+)", refusal)[1].replace(",", ""))
+assert room > len(original) // 24, room
+embed(1, bytes(room + 1))
+assert not os.path.exists("marked.pgm")
+check_round_trip(rng.randbytes(room))
