@@ -1,6 +1,6 @@
 #!/usr/bin/env python3
 # Runs a 100-megapixel picture through the built program, $PROGRAM, with a short note and with the
-# longest that fits. This is what tries the real vector instructions, and it prints the times.
+# longest that fits, and prints the times.
 import os
 import random
 import re

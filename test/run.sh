@@ -43,5 +43,14 @@ expect_exit 3 "$PROGRAM" embed photos/dig.pgm photos/dig.pgm --note x
 expect_text err 'already exists'
 cmp photos/dig.pgm back.pgm
 
+# Marked pictures are kept for decades, so the format mustn't drift. This one was marked by a
+# separate implementation, and has both kinds of flag. Don't regenerate it.
+samples=$(dirname "$0")/samples
+expect_exit 0 "$PROGRAM" extract "$samples/sherd-marked.pgm" --restore sherd.pgm
+cmp "$samples/sherd.txt" out
+cmp "$samples/sherd.pgm" sherd.pgm
+expect_exit 0 "$PROGRAM" embed sherd.pgm sherd-marked.pgm --note-file "$samples/sherd.txt"
+cmp "$samples/sherd-marked.pgm" sherd-marked.pgm
+
 expect_exit 0 "$PROGRAM" --help
 expect_text out usage
