@@ -14,3 +14,15 @@
 4. A note that won't fit is refused, and nothing is written.
 5. I'm never handed a wrong note or a wrong "original" from an unmarked or edited picture.
 6. No file of mine is ever overwritten or left half written.
+
+## Other rules
+- Pictures that were marked by an earlier version stay readable. A new format needs a new signature.
+- The bookkeeping takes the first 128 pixels and 16 bytes of room, so even an empty note needs a
+  picture of 384 pixels.
+- Pixels are paired in the file's order, so in a picture of odd width, some pairs span two rows.
+- The PGM header, its comments and any bytes after the pixels are copied unchanged. The checksum
+  doesn't cover them, so a note survives a tool that rewrites only the header.
+- A marked picture can be marked again. Extraction removes the latest note, and leaves the picture
+  as it was before that one.
+- An edit that only changes the spare bits after a note goes unreported, since the note and the
+  original still come back exactly.
