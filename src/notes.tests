@@ -1,3 +1,4 @@
+import ./pgm
 import ./plain
 import ./samples { Scene, noise }
 
@@ -118,4 +119,26 @@ test "a forged header is refused, whatever it says" (scene: Scene, fields: Heade
   var pixels = List.filled(128, u8(90)) + scene.pixels()
   header.write_low_bits(edit pixels, fields.encode())
   expect extract(edit pixels) fails :damaged
+}
+
+// The first version of the program marked these, one at each threshold. Each has every kind of
+// pair and an odd last pixel, and half of them use a short last block. Don't regenerate them.
+const old_pictures = embed "../test/samples/thresholds/"
+
+fn old_pixels(wanted: Str) -> List<u8> {
+  (_, file) = old_pictures.first_where(((name, _)) => name == wanted) else panic("no such sample")
+  raster = pgm.find_raster(file)
+  file[raster.start..raster.end]
+}
+
+test "old pictures stay readable at every threshold, and new ones are marked the same way" {
+  threshold = each(1, 2, 3, 4, 6, 8, 12, 16, 24, 32)
+  original = old_pixels("{threshold.zero_pad(2)}.pgm")
+  marked = old_pixels("{threshold.zero_pad(2)}-marked.pgm")
+
+  var pixels = copy marked
+  expect extract(edit pixels) == "SF 1042, trench 4".bytes
+  expect pixels == original
+  expect embed(edit pixels, "SF 1042, trench 4") == threshold
+  expect pixels == marked
 }

@@ -1,3 +1,5 @@
+import crc
+
 fn pair(left: u8, right: u8) -> Pair { Pair { left, right } }
 
 test "a small difference is doubled, and takes the bit" {
@@ -27,4 +29,33 @@ test "black and white pairs are left alone, and need no flag" {
   threshold = Threshold(each(1..=32))
   expect flat.marked(threshold, true) == flat
   expect not flat.can_carry(threshold) and not flat.needs_flag(threshold)
+}
+
+// The CRC-32 of what marking does with every possible pair.
+fn fingerprint(threshold: Threshold) -> u32 {
+  var outcomes = List<u8>()
+  for both in 0..65_536 {
+    before = pair(u8(both / 256), u8(both % 256))
+    (zero, one) = (before.marked(threshold, false), before.marked(threshold, true))
+    is_flagged = before.needs_flag(threshold)
+    outcomes.extend([zero.left, zero.right, one.left, one.right, u8(before.can_carry(threshold))])
+    outcomes.extend([u8(is_flagged), u8(is_flagged and before.is_stuck(threshold))])
+  }
+
+  crc.crc32(0, outcomes)
+}
+
+// A change to marking and restoring alike could keep every claim true, and make old pictures
+// unreadable. These numbers came from a separate implementation. Don't regenerate them.
+test fingerprint {
+  1  => 0xdf8e_922a
+  2  => 0xc882_8994
+  3  => 0x90bd_4077
+  4  => 0xf2d6_b9a8
+  6  => 0xb324_f70e
+  8  => 0xb3c9_209d
+  12 => 0x0b56_b182
+  16 => 0x1de2_4090
+  24 => 0xf750_d00e
+  32 => 0x531d_6a62
 }
