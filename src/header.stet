@@ -6,6 +6,7 @@
 //   8 bytes  the note's size in bytes, little-endian
 //   4 bytes  the CRC-32 of the threshold, the original pixels and the note, little-endian
 import ./pairs { Threshold }
+import ./streams { bit_at }
 
 const signature = "PN1"
 pub const byte_count = 16
@@ -14,6 +15,8 @@ pub const pixel_count = 8 * byte_count
 pub data Header { threshold: Threshold, note_size: Size, checksum: u32 }
 
 pub fn Header.encode(self) -> List<u8> {
+  claim result.size == byte_count and decode(result) == self
+
   var bytes = copy signature.bytes
   bytes.push(@threshold)
   bytes.put_le64(u64(@note_size))
@@ -34,16 +37,45 @@ pub fn decode(bytes: [u8]) -> Header? {
 // Returns the lowest bits of the header's pixels.
 pub fn read_low_bits(pixels: [u8]) -> List<u8> {
   require pixels.size >= pixel_count
+  claim has_low_bits(pixels, result)
 
   var bytes = List.filled(byte_count, u8(0))
-  for at in 0..pixel_count { bytes[at / 8] |= (pixels[at] & 1) << (at % 8) }
+  for at in 0..pixel_count {
+    invariant bytes.size == byte_count
+    invariant every k in 0..pixel_count { bit_at(bytes, k) == (k < at and pixels[k] % 2 == 1) }
+
+    bytes[at / 8] |= (pixels[at] & 1) << (at % 8)
+  }
+
   bytes
 }
 
 pub fn write_low_bits(edit pixels: [u8], bytes: [u8]) {
   require pixels.size >= pixel_count, bytes.size == byte_count
+  claim has_low_bits(pixels, bytes)
+  claim every at in 0..pixel_count { pixels[at] / 2 == (old pixels)[at] / 2 }
+  claim pixels[pixel_count..] == (old pixels)[pixel_count..]
 
   for at in 0..pixel_count {
+    invariant every k in 0..at { bit_at(bytes, k) == (pixels[k] % 2 == 1) }
+    invariant every k in 0..at { pixels[k] / 2 == (old pixels)[k] / 2 }
+    invariant every k in at..pixels.size { pixels[k] == (old pixels)[k] }
+
     pixels[at] = (pixels[at] & 0xfe) | ((bytes[at / 8] >> (at % 8)) & 1)
   }
+}
+
+// Whether the lowest bits of the header's pixels spell these bytes.
+pub spec fn has_low_bits(pixels: [u8], bytes: [u8]) -> Bool {
+  pixels.size >= pixel_count
+    and bytes.size == byte_count
+    and every at in 0..pixel_count { bit_at(bytes, at) == (pixels[at] % 2 == 1) }
+}
+
+// What was written is what's read.
+pub proof fn low_bits_read_back(pixels: [u8], bytes: [u8]) {
+  require has_low_bits(pixels, bytes)
+  claim read_low_bits(pixels) == bytes
+
+  streams.same_bits_are_same_bytes(read_low_bits(pixels), bytes, byte_count)
 }
