@@ -25,13 +25,18 @@ pub fn Header.encode(self) -> List<u8> {
 }
 
 // Returns none if the bytes aren't a header.
-pub fn decode(bytes: [u8]) -> Header? {
+fn decode(bytes: [u8]) -> Header? {
   if bytes.size != byte_count or not bytes.starts_with(signature) { return none }
   Header {
     threshold: try Threshold.of(bytes[3]),
     note_size: try Size.of(bytes.load_le64(4)),
     checksum: bytes.load_le32(12),
   }
+}
+
+// Returns the header that a picture's pixels hold, if they have one.
+pub fn find(pixels: [u8]) -> Header? {
+  if pixels.size < pixel_count { none } else { decode(read_low_bits(pixels)) }
 }
 
 // Returns the lowest bits of the header's pixels.

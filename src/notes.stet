@@ -65,8 +65,16 @@ fn fits(paired: [u8], threshold: Threshold, note_size: Size) -> Bool {
 
 // Returns the note, and restores the original pixels. After a failure, the pixels are of no use.
 pub fn extract(edit pixels: [u8]) -> List<u8> fails Unreadable {
-  if pixels.size < header.pixel_count { fail :no_note }
-  fields = header.decode(header.read_low_bits(pixels)) else fail :no_note
+  // Nothing is given out unless it has the size and the checksum that the picture's header names.
+  claim if succeeds {
+    header.find(old pixels) is some(fields)
+      and result.size == fields.note_size
+      and checksum_of(fields.threshold, pixels, result) == fields.checksum
+  }
+
+  claim (fails :no_note) == (header.find(old pixels) is none)
+
+  fields = header.find(pixels) else fail :no_note
   if fields.note_size > pixels.size { fail :damaged }
 
   payload_size = header.byte_count + fields.note_size
@@ -80,5 +88,14 @@ pub fn extract(edit pixels: [u8]) -> List<u8> fails Unreadable {
 
 // A flat picture reads the same at several thresholds, so an edit there shows only in the checksum.
 fn checksum(threshold: u8, pixels: [u8], note: [u8]) -> u32 {
+  claim result == checksum_of(threshold, pixels, note)
+
+  proof crc.crc32_of_concatenation(0, [threshold], pixels)
+  proof crc.crc32_of_concatenation(0, [threshold] + pixels, note)
   crc.crc32(crc.crc32(crc.crc32(0, [threshold]), pixels), note)
+}
+
+spec fn checksum_of(threshold: u8, pixels: [u8], note: [u8]) -> u32 {
+  opaque
+  crc.crc32_of(0, [threshold] + pixels + note)
 }
