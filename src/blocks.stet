@@ -3,15 +3,29 @@
 import masks
 import ./pairs { Pair }
 
-const lanes = 32
+pub const lanes = 32
 pub const block_size = 2 * lanes
 
 pub type Block { left: [u8; lanes], right: [u8; lanes] }
 
 pub fn block_count(pixels: [u8]) -> Size { (pixels.size / 2).ceil_div(lanes) }
 
+// The pair with this number. Those past the end are black.
+pub spec fn pair_at(pixels: [u8], at: Int) -> Pair {
+  if at < 0 or at >= pixels.size / 2 { return Pair { left: 0, right: 0 } }
+  Pair { left: pixels[2 * at], right: pixels[2 * at + 1] }
+}
+
+pub spec fn Block.pair(self, lane: Int) -> Pair {
+  require 0 <= lane < lanes
+
+  Pair { left: @left[lane], right: @right[lane] }
+}
+
 // A short last block is filled up with black pairs, which no threshold uses.
 pub inline fn Block.load(pixels: [u8], index: Size) -> Block {
+  claim every k in 0..lanes { result.pair(k) == pair_at(pixels, lanes * index + k) }
+
   at = index * block_size
   if at + block_size <= pixels.size { return split(pixels[at..at + block_size]) }
 
@@ -22,6 +36,14 @@ pub inline fn Block.load(pixels: [u8], index: Size) -> Block {
 }
 
 pub inline fn Block.store(self, edit pixels: [u8], index: Size) {
+  claim every k in 0..min(lanes, pixels.size / 2 - lanes * index) {
+    pair_at(pixels, lanes * index + k) == @pair(k)
+  }
+
+  claim every at in 0..pixels.size {
+    if at / block_size != index or at / 2 == pixels.size / 2 { pixels[at] == (old pixels)[at] }
+  }
+
   at = index * block_size
   if at + block_size <= pixels.size { return @interleave(edit pixels[at..at + block_size]) }
 
@@ -33,11 +55,15 @@ pub inline fn Block.store(self, edit pixels: [u8], index: Size) {
 
 // Returns a mask with a 1 for each pair that passes the test.
 pub inline fn Block.mask(self, test: fn(Pair) -> Bool) -> u32 {
+  claim every k in 0..lanes { has_bit32(result, k) == test(@pair(k)) }
+
   masks.bitmask_x32(k => test(Pair { left: @left[k], right: @right[k] }))
 }
 
 // Changes every pair. `change` also gets that pair's bit of `bits`.
 pub inline fn Block.map(self, bits: u32, change: fn(Pair, Bool) -> Pair) -> Block {
+  claim every k in 0..lanes { result.pair(k) == change(@pair(k), has_bit32(bits, k)) }
+
   var left = [u8(0); lanes], right = [u8(0); lanes]
   for k in 0..lanes {
     changed = change(Pair { left: @left[k], right: @right[k] }, ((bits >> k) & 1) == 1)
@@ -50,6 +76,7 @@ pub inline fn Block.map(self, bits: u32, change: fn(Pair, Bool) -> Pair) -> Bloc
 
 inline fn split(pixels: [u8]) -> Block {
   require pixels.size == block_size
+  claim every k in 0..lanes { result.pair(k) == pair_at(pixels, k) }
 
   var left = [u8(0); lanes], right = [u8(0); lanes]
   for k in 0..lanes {
@@ -62,6 +89,7 @@ inline fn split(pixels: [u8]) -> Block {
 
 inline fn Block.interleave(self, edit pixels: [u8]) {
   require pixels.size == block_size
+  claim every k in 0..lanes { pair_at(pixels, k) == @pair(k) }
 
   for k in 0..lanes {
     pixels[2 * k] = @left[k]
