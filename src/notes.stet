@@ -3,6 +3,7 @@
 // The first pixels hold the header, and the rest are paired up to hide a payload: the bits that the
 // header replaced, followed by the note.
 import crc
+import ./counting
 import ./header { Header }
 import ./pairs { Threshold }
 import ./sweeps { Plan }
@@ -17,11 +18,15 @@ pub type Unreadable = no_note | damaged
 
 // Marks the pixels, and returns the threshold that it took.
 pub fn embed(edit pixels: [u8], note: [u8]) -> Threshold fails WontFit {
-  // A refusal leaves the picture as it was.
-  claim if fails { pixels == old pixels }
+  // A note goes in if it fits at any threshold, and takes the gentlest of those.
+  claim succeeds == fits_at_all(old pixels, note.size)
+  claim if succeeds { is_gentlest(result, old pixels, note.size) }
 
-  if pixels.size < header.pixel_count { fail WontFit { room: none } }
-  plan = gentlest_plan(pixels[header.pixel_count..], note.size)
+  // A refusal leaves the picture as it was, and names the most that would fit.
+  claim if fails { pixels == old pixels }
+  claim if fails refusal { is_room(refusal.room, old pixels) }
+
+  plan = gentlest_plan(pixels, note.size)
   fields = Header {
     threshold: plan.threshold,
     note_size: note.size,
@@ -35,22 +40,21 @@ pub fn embed(edit pixels: [u8], note: [u8]) -> Threshold fails WontFit {
 }
 
 // A higher threshold doesn't always have more room, so each is tried in turn.
-fn gentlest_plan(paired: [u8], note_size: Size) -> Plan fails WontFit {
-  // It gives up only if no threshold fits. Otherwise its choice fits, and no gentler one does.
-  claim fails == thresholds.all(threshold => not fits(paired, threshold, note_size))
-  claim if succeeds {
-    thresholds.has(result.threshold) and fits(paired, result.threshold, note_size)
-  }
+fn gentlest_plan(pixels: [u8], note_size: Size) -> Plan fails WontFit {
+  claim succeeds == fits_at_all(pixels, note_size)
+  claim if succeeds { is_gentlest(result.threshold, pixels, note_size) }
+  claim if fails refusal { is_room(refusal.room, pixels) }
 
-  claim if succeeds {
-    every threshold in thresholds {
-      if threshold < result.threshold { not fits(paired, threshold, note_size) }
-    }
-  }
-
+  if pixels.size < header.pixel_count { fail WontFit { room: none } }
   var most_room = 0
-  for threshold in thresholds {
-    match sweeps.survey(paired, threshold, header.byte_count + note_size) {
+  for tried, threshold in thresholds {
+    invariant most_room < header.byte_count + note_size
+    invariant every size: Size {
+      (any at in 0..tried { fits(pixels, thresholds[at], size) })
+        == (header.byte_count + size <= most_room)
+    }
+
+    match sweeps.survey(pixels[header.pixel_count..], threshold, header.byte_count + note_size) {
       :fits(plan) => return plan
       :too_small(room) => most_room = max(most_room, room)
     }
@@ -59,8 +63,27 @@ fn gentlest_plan(paired: [u8], note_size: Size) -> Plan fails WontFit {
   fail WontFit { room: Size.of(most_room - header.byte_count) }
 }
 
-fn fits(paired: [u8], threshold: Threshold, note_size: Size) -> Bool {
-  sweeps.survey(paired, threshold, header.byte_count + note_size) is :fits(_)
+// Whether the pixels after the header have room for the note and its bookkeeping.
+spec fn fits(pixels: [u8], threshold: Threshold, note_size: Int) -> Bool {
+  pixels.size >= header.pixel_count
+    and counting.has_room(pixels[header.pixel_count..], threshold, header.byte_count + note_size)
+}
+
+spec fn fits_at_all(pixels: [u8], note_size: Int) -> Bool {
+  any threshold in thresholds { fits(pixels, threshold, note_size) }
+}
+
+spec fn is_gentlest(chosen: Threshold, pixels: [u8], note_size: Int) -> Bool {
+  thresholds.has(chosen) and fits(pixels, chosen, note_size) and every threshold in thresholds {
+    if threshold < chosen { not fits(pixels, threshold, note_size) }
+  }
+}
+
+// Whether every note up to this size fits, and no larger one does.
+spec fn is_room(room: Size?, pixels: [u8]) -> Bool {
+  every size: Size {
+    fits_at_all(pixels, size) == (room is some(most) and size <= most)
+  }
 }
 
 // Returns the note, and restores the original pixels. After a failure, the pixels are of no use.

@@ -4,23 +4,53 @@
 // after the first block at which the carriers outnumber the flags by the payload's bits. Both can
 // be counted in the marked pixels too, so recovery stops at the same block without being told.
 import ./blocks { Block, block_count }
+import ./counting { has_room, stops_after }
 import ./dealing { Collector, Dealer }
 import ./pairs { Threshold }
 
 // How a payload of some size will be hidden: in how many blocks, and with which flags.
 pub type Plan { pub readonly threshold: Threshold, blocks: Size, flags: List<u8> }
 
+// The plan's blocks have a carrier for every flag and every bit of the payload, and no fewer do.
+pub spec fn Plan.is_for(self, pixels: [u8], payload_size: Int) -> Bool {
+  stops_after(pixels, @threshold, payload_size, @blocks)
+}
+
 // `room` is the size of the largest payload that would have fit, in bytes.
 pub type Survey = fits(Plan) | too_small(room: Int)
 
 pub simd fn survey(pixels: [u8], threshold: Threshold, payload_size: Size) -> Survey {
-  claim if result is :fits(plan) { plan.threshold == threshold }
+  claim (result is :fits(_)) == has_room(pixels, threshold, payload_size)
+  claim if result is :fits(plan) {
+    plan.threshold == threshold and plan.is_for(pixels, payload_size)
+  }
+
+  claim if result is :too_small(room) {
+    room >= 0 and every size: Int {
+      if size > 0 { has_room(pixels, threshold, size) == (size <= room) }
+    }
+  }
 
   var flags = Collector.new(), spare_bits = 0, most_bits = 0
   for index in 0..block_count(pixels) {
+    invariant spare_bits == counting.spare_bits(pixels, threshold, index)
+    invariant any blocks in 0..=index {
+      counting.spare_bits(pixels, threshold, blocks) == most_bits
+    }
+
+    invariant every blocks in 0..=index {
+      counting.spare_bits(pixels, threshold, blocks) <= most_bits
+    }
+
+    invariant every blocks in 1..=index {
+      counting.spare_bits(pixels, threshold, blocks) < 8 * payload_size
+    }
+
     block = Block.load(pixels, index)
     carriers = block.mask(pair => pair.can_carry(threshold))
     flagged = block.mask(pair => pair.needs_flag(threshold))
+    proof counting.mask_counts(carriers, pixels, threshold, :can_carry, index)
+    proof counting.mask_counts(flagged, pixels, threshold, :needs_flag, index)
     if flagged != 0 {
       flags.collect(block.mask(pair => pair.is_stuck(threshold)), flagged)
     }
