@@ -16,6 +16,11 @@ pub spec fn pair_at(pixels: [u8], at: Int) -> Pair {
   Pair { left: pixels[2 * at], right: pixels[2 * at + 1] }
 }
 
+// They have the same size, and the same odd pixel at the end if there is one.
+pub spec fn differ_only_in_pairs(a: [u8], b: [u8]) -> Bool {
+  a.size == b.size and (a.size % 2 == 0 or a[a.size - 1] == b[a.size - 1])
+}
+
 pub spec fn Block.pair(self, lane: Int) -> Pair {
   require 0 <= lane < lanes
 
@@ -36,12 +41,10 @@ pub inline fn Block.load(pixels: [u8], index: Size) -> Block {
 }
 
 pub inline fn Block.store(self, edit pixels: [u8], index: Size) {
-  claim every k in 0..min(lanes, pixels.size / 2 - lanes * index) {
-    pair_at(pixels, lanes * index + k) == @pair(k)
-  }
-
-  claim every at in 0..pixels.size {
-    if at / block_size != index or at / 2 == pixels.size / 2 { pixels[at] == (old pixels)[at] }
+  claim differ_only_in_pairs(pixels, old pixels)
+  claim every at in 0..pixels.size / 2 {
+    lane = at - lanes * index
+    pair_at(pixels, at) == if 0 <= lane < lanes { @pair(lane) } else { pair_at(old pixels, at) }
   }
 
   at = index * block_size

@@ -5,6 +5,7 @@
 import crc
 import ./counting
 import ./header { Header }
+import ./marking
 import ./pairs { Threshold }
 import ./sweeps { Plan }
 
@@ -21,6 +22,9 @@ pub fn embed(edit pixels: [u8], note: [u8]) -> Threshold fails WontFit {
   // A note goes in if it fits at any threshold, and takes the gentlest of those.
   claim succeeds == fits_at_all(old pixels, note.size)
   claim if succeeds { is_gentlest(result, old pixels, note.size) }
+
+  // No pixel moves by more than half the threshold, rounded up, so none wraps around.
+  claim if succeeds { marking.is_close(pixels, old pixels, result) }
 
   // A refusal leaves the picture as it was, and names the most that would fit.
   claim if fails { pixels == old pixels }
@@ -43,6 +47,10 @@ pub fn embed(edit pixels: [u8], note: [u8]) -> Threshold fails WontFit {
 fn gentlest_plan(pixels: [u8], note_size: Size) -> Plan fails WontFit {
   claim succeeds == fits_at_all(pixels, note_size)
   claim if succeeds { is_gentlest(result.threshold, pixels, note_size) }
+  claim if succeeds {
+    result.is_for(pixels[header.pixel_count..], header.byte_count + note_size)
+  }
+
   claim if fails refusal { is_room(refusal.room, pixels) }
 
   if pixels.size < header.pixel_count { fail WontFit { room: none } }

@@ -3,9 +3,10 @@
 // The carriers hold the payload, then the flags (see pairs.stet), and then zeros. Marking stops
 // after the first block at which the carriers outnumber the flags by the payload's bits. Both can
 // be counted in the marked pixels too, so recovery stops at the same block without being told.
-import ./blocks { Block, block_count }
+import ./blocks { Block, block_count, lanes, pair_at }
 import ./counting { has_room, stops_after }
 import ./dealing { Collector, Dealer }
+import ./marking { is_close, is_marking }
 import ./pairs { Threshold }
 
 // How a payload of some size will be hidden: in how many blocks, and with which flags.
@@ -66,16 +67,38 @@ pub simd fn survey(pixels: [u8], threshold: Threshold, payload_size: Size) -> Su
   :too_small(most_bits / 8)
 }
 
-// The plan has to come from a survey of these pixels, for a payload of this size.
+// Whether the marked pixels are the original ones, with this payload hidden by this plan.
+pub spec fn is_hidden(marked: [u8], original: [u8], plan: Plan, payload: [u8]) -> Bool {
+  plan.is_for(original, payload.size)
+    and is_marking(marked, original, plan.threshold, payload + plan.flags, lanes * plan.blocks)
+}
+
 pub simd fn hide(edit pixels: [u8], plan: Plan, take payload: List<u8>) {
+  proved require plan.is_for(pixels, payload.size)
+  claim is_hidden(pixels, old pixels, plan, payload)
+  claim is_close(pixels, old pixels, plan.threshold)
+
   threshold = plan.threshold
   payload.extend(plan.flags)
   var dealer = Dealer.new(payload)
   for index in 0..plan.blocks {
+    invariant dealer.bytes == payload
+    invariant dealer.dealt == counting.count(old pixels, threshold, :can_carry, lanes * index)
+    invariant is_marking(pixels, old pixels, threshold, payload, lanes * index)
+
     block = Block.load(pixels, index)
-    bits = dealer.deal(block.mask(pair => pair.can_carry(threshold)))
-    block.map(bits, (pair, bit) => pair.marked(threshold, bit)).store(edit pixels, index)
+    prove every k in 0..lanes { block.pair(k) == pair_at(old pixels, lanes * index + k) }
+    carriers = block.mask(pair => pair.can_carry(threshold))
+    proof counting.mask_counts(carriers, old pixels, threshold, :can_carry, index)
+    marked = block.map(dealer.deal(carriers), (pair, bit) => pair.marked(threshold, bit))
+    prove every k in 0..lanes {
+      marked.pair(k) == marking.marked_pair(old pixels, threshold, payload, lanes * index + k)
+    }
+
+    marked.store(edit pixels, index)
   }
+
+  proof marking.marking_stays_close(pixels, old pixels, threshold, payload, lanes * plan.blocks)
 }
 
 // Returns the payload and restores the pixels. If they have no room for a payload of this size, it
