@@ -28,6 +28,12 @@ pub spec fn spare_bits(pixels: [u8], threshold: Threshold, blocks: Int) -> Int {
     - count(pixels, threshold, :needs_flag, lanes * blocks)
 }
 
+// The same, as counted in marked pixels.
+pub spec fn marked_spare_bits(marked: [u8], threshold: Threshold, blocks: Int) -> Int {
+  count(marked, threshold, :is_carrier, lanes * blocks)
+    - count(marked, threshold, :has_flag, lanes * blocks)
+}
+
 // The tests of pairs.stet, by name, so that one definition or lemma serves them all.
 pub spec type Test = can_carry | needs_flag | is_stuck | is_carrier | has_flag | bit
 

@@ -2,6 +2,7 @@
 // other. Only claims use these words.
 import ./blocks { differ_only_in_pairs, lanes, pair_at }
 import ./counting { Test, count, passes }
+import ./dealing { Collector }
 import ./pairs { Pair, Threshold }
 import ./streams { bit_at }
 
@@ -22,6 +23,59 @@ pub spec fn is_marking(
 pub spec fn marked_pair(original: [u8], threshold: Threshold, stream: [u8], at: Int) -> Pair {
   opaque
   pair_at(original, at).marked(threshold, dealt_bit(original, threshold, :can_carry, stream, at))
+}
+
+// The pairs before `end` are restored, each flagged one with the next flag, and no others are.
+pub spec fn is_restoring(
+  restored: [u8],
+  marked: [u8],
+  threshold: Threshold,
+  flags: [u8],
+  end: Int,
+) -> Bool {
+  differ_only_in_pairs(restored, marked) and every at in 0..marked.size / 2 {
+    pair_at(restored, at)
+      == if at < end { restored_pair(marked, threshold, flags, at) } else { pair_at(marked, at) }
+  }
+}
+
+pub spec fn restored_pair(marked: [u8], threshold: Threshold, flags: [u8], at: Int) -> Pair {
+  opaque
+  pair_at(marked, at).restored(threshold, dealt_bit(marked, threshold, :has_flag, flags, at))
+}
+
+// Whether the stream starts with a bit for each `selected` pair before `end`, which is its `value`.
+pub spec fn is_collection(
+  stream: [u8],
+  pixels: [u8],
+  threshold: Threshold,
+  selected: Test,
+  value: Test,
+  end: Int,
+) -> Bool {
+  count(pixels, threshold, selected, end) <= 8 * stream.size and every at in 0..end {
+    if passes(pair_at(pixels, at), threshold, selected) {
+      bit_at(stream, count(pixels, threshold, selected, at))
+        == passes(pair_at(pixels, at), threshold, value)
+    }
+  }
+}
+
+// The same, of a collector that holds nothing else.
+pub spec fn has_collected(
+  collector: Collector,
+  pixels: [u8],
+  threshold: Threshold,
+  selected: Test,
+  value: Test,
+  end: Int,
+) -> Bool {
+  count(pixels, threshold, selected, end) == collector.size() and every at in 0..end {
+    if passes(pair_at(pixels, at), threshold, selected) {
+      collector.bit(count(pixels, threshold, selected, at))
+        == passes(pair_at(pixels, at), threshold, value)
+    }
+  }
 }
 
 // The bit that a pair gets, when a stream is dealt to those that pass the test.

@@ -6,15 +6,17 @@
 import ./blocks { Block, block_count, lanes, pair_at }
 import ./counting { has_room, stops_after }
 import ./dealing { Collector, Dealer }
-import ./marking { is_close, is_marking }
+import ./marking { has_collected, is_close, is_collection, is_marking, is_restoring }
 import ./pairs { Threshold }
 
 // How a payload of some size will be hidden: in how many blocks, and with which flags.
 pub type Plan { pub readonly threshold: Threshold, blocks: Size, flags: List<u8> }
 
 // The plan's blocks have a carrier for every flag and every bit of the payload, and no fewer do.
+// Its flags are those of these pixels.
 pub spec fn Plan.is_for(self, pixels: [u8], payload_size: Int) -> Bool {
   stops_after(pixels, @threshold, payload_size, @blocks)
+    and is_collection(@flags, pixels, @threshold, :needs_flag, :is_stuck, lanes * @blocks)
 }
 
 // `room` is the size of the largest payload that would have fit, in bytes.
@@ -34,6 +36,7 @@ pub simd fn survey(pixels: [u8], threshold: Threshold, payload_size: Size) -> Su
 
   var flags = Collector.new(), spare_bits = 0, most_bits = 0
   for index in 0..block_count(pixels) {
+    invariant has_collected(flags, pixels, threshold, :needs_flag, :is_stuck, lanes * index)
     invariant spare_bits == counting.spare_bits(pixels, threshold, index)
     invariant any blocks in 0..=index {
       counting.spare_bits(pixels, threshold, blocks) == most_bits
@@ -52,6 +55,7 @@ pub simd fn survey(pixels: [u8], threshold: Threshold, payload_size: Size) -> Su
     flagged = block.mask(pair => pair.needs_flag(threshold))
     proof counting.mask_counts(carriers, pixels, threshold, :can_carry, index)
     proof counting.mask_counts(flagged, pixels, threshold, :needs_flag, index)
+    proof counting.counts_only_grow(pixels, threshold, :needs_flag, lanes * index)
     if flagged != 0 {
       flags.collect(block.mask(pair => pair.is_stuck(threshold)), flagged)
     }
@@ -113,11 +117,32 @@ pub fn recover(edit pixels: [u8], threshold: Threshold, payload_size: Size) -> L
 
 // Returns all that the carriers hold, and the number of blocks that were marked.
 simd fn read_stream(pixels: [u8], threshold: Threshold, payload_size: Size) -> (List<u8>, Size)? {
+  claim if result is some((stream, blocks)) {
+    1 <= blocks <= block_count(pixels)
+      and counting.marked_spare_bits(pixels, threshold, blocks) >= 8 * payload_size
+      and is_collection(stream, pixels, threshold, :is_carrier, :bit, lanes * blocks)
+  }
+
+  claim every enough in 1..=block_count(pixels) {
+    if counting.marked_spare_bits(pixels, threshold, enough) >= 8 * payload_size {
+      result is some((_, blocks)) and blocks <= enough
+    }
+  }
+
   var stream = Collector.new(), spare_bits = 0
   for index in 0..block_count(pixels) {
+    invariant has_collected(stream, pixels, threshold, :is_carrier, :bit, lanes * index)
+    invariant spare_bits == counting.marked_spare_bits(pixels, threshold, index)
+    invariant every blocks in 1..=index {
+      counting.marked_spare_bits(pixels, threshold, blocks) < 8 * payload_size
+    }
+
     block = Block.load(pixels, index)
     carriers = block.mask(pair => pair.is_carrier(threshold))
     flagged = block.mask(pair => pair.has_flag(threshold))
+    proof counting.mask_counts(carriers, pixels, threshold, :is_carrier, index)
+    proof counting.mask_counts(flagged, pixels, threshold, :has_flag, index)
+    proof counting.counts_only_grow(pixels, threshold, :is_carrier, lanes * index)
     stream.collect(block.mask(pair => pair.bit()), carriers)
 
     spare_bits += carriers.count_ones() - flagged.count_ones()
@@ -128,12 +153,24 @@ simd fn read_stream(pixels: [u8], threshold: Threshold, payload_size: Size) -> (
 }
 
 simd fn restore(edit pixels: [u8], threshold: Threshold, blocks: Size, flags: [u8]) {
+  claim is_restoring(pixels, old pixels, threshold, flags, lanes * blocks)
+
   var dealer = Dealer.new(flags)
   for index in 0..blocks {
+    invariant dealer.bytes == flags
+    invariant dealer.dealt == counting.count(old pixels, threshold, :has_flag, lanes * index)
+    invariant is_restoring(pixels, old pixels, threshold, flags, lanes * index)
+
     block = Block.load(pixels, index)
+    prove every k in 0..lanes { block.pair(k) == pair_at(old pixels, lanes * index + k) }
     flagged = block.mask(pair => pair.has_flag(threshold))
+    proof counting.mask_counts(flagged, old pixels, threshold, :has_flag, index)
     stuck = if flagged == 0 { 0 } else { dealer.deal(flagged) }
     restored = block.map(stuck, (pair, was_stuck) => pair.restored(threshold, was_stuck))
+    prove every k in 0..lanes {
+      restored.pair(k) == marking.restored_pair(old pixels, threshold, flags, lanes * index + k)
+    }
+
     restored.store(edit pixels, index)
   }
 }
