@@ -8,6 +8,7 @@ import ./counting { has_room, stops_after }
 import ./dealing { Collector, Dealer }
 import ./marking { has_collected, is_close, is_collection, is_marking, is_restoring }
 import ./pairs { Threshold }
+import ./reversal { Hiding }
 
 // How a payload of some size will be hidden: in how many blocks, and with which flags.
 pub type Plan { pub readonly threshold: Threshold, blocks: Size, flags: List<u8> }
@@ -71,15 +72,13 @@ pub simd fn survey(pixels: [u8], threshold: Threshold, payload_size: Size) -> Su
   :too_small(most_bits / 8)
 }
 
-// Whether the marked pixels are the original ones, with this payload hidden by this plan.
-pub spec fn is_hidden(marked: [u8], original: [u8], plan: Plan, payload: [u8]) -> Bool {
-  plan.is_for(original, payload.size)
-    and is_marking(marked, original, plan.threshold, payload + plan.flags, lanes * plan.blocks)
+pub spec fn Plan.hiding(self, original: [u8], payload: [u8], marked: [u8]) -> Hiding {
+  Hiding { original, payload, threshold: @threshold, blocks: @blocks, flags: @flags, marked }
 }
 
 pub simd fn hide(edit pixels: [u8], plan: Plan, take payload: List<u8>) {
   proved require plan.is_for(pixels, payload.size)
-  claim is_hidden(pixels, old pixels, plan, payload)
+  claim plan.hiding(old pixels, payload, pixels).is_valid()
   claim is_close(pixels, old pixels, plan.threshold)
 
   threshold = plan.threshold
@@ -108,8 +107,34 @@ pub simd fn hide(edit pixels: [u8], plan: Plan, take payload: List<u8>) {
 // Returns the payload and restores the pixels. If they have no room for a payload of this size, it
 // returns none and leaves them alone. It can't tell whether they were really marked.
 pub fn recover(edit pixels: [u8], threshold: Threshold, payload_size: Size) -> List<u8>? {
-  (stream, blocks) = try read_stream(pixels, threshold, payload_size)
+  claim if result is some(payload) { payload.size == payload_size } else { pixels == old pixels }
+
+  // It undoes any hiding that leaves these pixels.
+  claim every hiding: Hiding {
+    if hiding.led_to(old pixels, threshold, payload_size) {
+      result is some(payload) and payload == hiding.payload and pixels == hiding.original
+    }
+  }
+
+  found = read_stream(pixels, threshold, payload_size)
+  prove every hiding: Hiding {
+    if hiding.led_to(pixels, threshold, payload_size) {
+      found is some((_, end)) and end == hiding.blocks
+    }
+  } by {
+    reversal.spare_bits_agree(hiding)
+  }
+
+  (stream, blocks) = try found
   restore(edit pixels, threshold, blocks, stream[payload_size..])
+  prove every hiding: Hiding {
+    if hiding.led_to(old pixels, threshold, payload_size) {
+      stream[..payload_size] == hiding.payload and pixels == hiding.original
+    }
+  } by {
+    reversal.both_come_back(hiding, stream, pixels)
+  }
+
   var payload = stream
   payload.truncate(payload_size)
   payload
