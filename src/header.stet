@@ -58,7 +58,7 @@ pub fn read_low_bits(pixels: [u8]) -> List<u8> {
 pub fn write_low_bits(edit pixels: [u8], bytes: [u8]) {
   require pixels.size >= pixel_count, bytes.size == byte_count
   claim has_low_bits(pixels, bytes)
-  claim every at in 0..pixel_count { pixels[at] / 2 == (old pixels)[at] / 2 }
+  claim differ_only_in_low_bits(pixels, old pixels)
   claim pixels[pixel_count..] == (old pixels)[pixel_count..]
 
   for at in 0..pixel_count {
@@ -77,10 +77,27 @@ pub spec fn has_low_bits(pixels: [u8], bytes: [u8]) -> Bool {
     and every at in 0..pixel_count { bit_at(bytes, at) == (pixels[at] % 2 == 1) }
 }
 
+// Whether the header's pixels are the same in both, apart from their lowest bits.
+pub spec fn differ_only_in_low_bits(a: [u8], b: [u8]) -> Bool {
+  a.size == b.size
+    and a.size >= pixel_count
+    and every at in 0..pixel_count { a[at] / 2 == b[at] / 2 }
+}
+
 // What was written is what's read.
 pub proof fn low_bits_read_back(pixels: [u8], bytes: [u8]) {
   require has_low_bits(pixels, bytes)
   claim read_low_bits(pixels) == bytes
 
   streams.same_bits_are_same_bytes(read_low_bits(pixels), bytes, byte_count)
+}
+
+// Putting the lowest bits back is all that it takes to restore the header's pixels.
+pub proof fn low_bits_restore(restored: [u8], original: [u8], bytes: [u8]) {
+  claim if differ_only_in_low_bits(restored, original)
+      and has_low_bits(restored, bytes)
+      and has_low_bits(original, bytes)
+      and restored[pixel_count..] == original[pixel_count..] {
+    restored == original
+  }
 }

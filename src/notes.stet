@@ -7,6 +7,7 @@ import ./counting
 import ./header { Header }
 import ./marking
 import ./pairs { Threshold }
+import ./reversal { Hiding }
 import ./sweeps { Plan }
 
 // Above 32, the flags soon cost more bits than the extra carriers bring.
@@ -23,6 +24,8 @@ pub fn embed(edit pixels: [u8], note: [u8]) -> Threshold fails WontFit {
   claim succeeds == fits_at_all(old pixels, note.size)
   claim if succeeds { is_gentlest(result, old pixels, note.size) }
 
+  claim if succeeds { is_marked(pixels, old pixels, note) }
+
   // No pixel moves by more than half the threshold, rounded up, so none wraps around.
   claim if succeeds { marking.is_close(pixels, old pixels, result) }
 
@@ -38,8 +41,13 @@ pub fn embed(edit pixels: [u8], note: [u8]) -> Threshold fails WontFit {
   }
 
   payload = concat([header.read_low_bits(pixels), note])
+  spec hidden = payload
   sweeps.hide(edit pixels[header.pixel_count..], plan, payload)
+  spec hiding =
+    plan.hiding((old pixels)[header.pixel_count..], hidden, pixels[header.pixel_count..])
   header.write_low_bits(edit pixels, fields.encode())
+  proof header.low_bits_read_back(pixels, fields.encode())
+  prove is_marked_by(hiding, pixels, old pixels, note)
   plan.threshold
 }
 
@@ -96,6 +104,15 @@ spec fn is_room(room: Size?, pixels: [u8]) -> Bool {
 
 // Returns the note, and restores the original pixels. After a failure, the pixels are of no use.
 pub fn extract(edit pixels: [u8]) -> List<u8> fails Unreadable {
+  // Whatever picture and note these pixels were made from, those are what come back.
+  claim every original: List<u8> {
+    every note: List<u8> {
+      if is_marked(old pixels, original, note) {
+        succeeds and result == note and pixels == original
+      }
+    }
+  }
+
   // Nothing is given out unless it has the size and the checksum that the picture's header names.
   claim if succeeds {
     header.find(old pixels) is some(fields)
@@ -112,9 +129,47 @@ pub fn extract(edit pixels: [u8]) -> List<u8> fails Unreadable {
   payload = sweeps.recover(edit pixels[header.pixel_count..], fields.threshold, payload_size)
     else fail :damaged
   header.write_low_bits(edit pixels, payload[..header.byte_count])
+  prove every hiding: Hiding {
+    every original: List<u8> {
+      every note: List<u8> {
+        if is_marked_by(hiding, old pixels, original, note) {
+          payload == hiding.payload and pixels == original
+        }
+      }
+    }
+  } by {
+    header.low_bits_restore(pixels, original, payload[..header.byte_count])
+  }
+
   note = payload[header.byte_count..]
   if checksum(fields.threshold, pixels, note) != fields.checksum { fail :damaged }
   note
+}
+
+// The main promise, in terms of the code alone. It's here to be proved, and nothing calls it.
+pub fn comes_back(original: [u8], note: [u8]) -> Bool fails WontFit {
+  claim if succeeds { result }
+
+  var pixels = copy original
+  _ = embed(edit pixels, note)
+  found = extract(edit pixels) catch _ { return false }
+  found == note and pixels == original
+}
+
+spec fn is_marked(marked: [u8], original: [u8], note: [u8]) -> Bool {
+  any hiding: Hiding { is_marked_by(hiding, marked, original, note) }
+}
+
+// The format, as it's described at the top of this file.
+spec fn is_marked_by(hiding: Hiding, marked: [u8], original: [u8], note: [u8]) -> Bool {
+  header.find(marked) is some(fields)
+    and header.differ_only_in_low_bits(marked, original)
+    and fields.note_size == note.size
+    and fields.checksum == checksum_of(fields.threshold, original, note)
+    and hiding.led_to(marked[header.pixel_count..], fields.threshold, header.byte_count + note.size)
+    and hiding.original == original[header.pixel_count..]
+    and header.has_low_bits(original, hiding.payload[..header.byte_count])
+    and hiding.payload[header.byte_count..] == note
 }
 
 // A flat picture reads the same at several thresholds, so an edit there shows only in the checksum.
