@@ -2,6 +2,8 @@
 //
 // The first pixels hold the header, and the rest are paired up to hide a payload: the bits that the
 // header replaced, followed by the note.
+must not panic
+
 import crc
 import ./counting
 import ./header { Header }
@@ -32,6 +34,7 @@ pub fn embed(edit pixels: [u8], note: [u8]) -> Threshold fails WontFit {
   // A refusal leaves the picture as it was, and names the most that would fit.
   claim if fails { pixels == old pixels }
   claim if fails refusal { is_room(refusal.room, old pixels) }
+  claim terminates
 
   plan = gentlest_plan(pixels, note.size)
   fields = Header {
@@ -53,6 +56,7 @@ pub fn embed(edit pixels: [u8], note: [u8]) -> Threshold fails WontFit {
 
 // A higher threshold doesn't always have more room, so each is tried in turn.
 fn gentlest_plan(pixels: [u8], note_size: Size) -> Plan fails WontFit {
+  proved require note_size <= Size.max_items()
   claim succeeds == fits_at_all(pixels, note_size)
   claim if succeeds { is_gentlest(result.threshold, pixels, note_size) }
   claim if succeeds {
@@ -121,6 +125,7 @@ pub fn extract(edit pixels: [u8]) -> List<u8> fails Unreadable {
   }
 
   claim (fails :no_note) == (header.find(old pixels) is none)
+  claim terminates
 
   fields = header.find(pixels) else fail :no_note
   if fields.note_size > pixels.size { fail :damaged }

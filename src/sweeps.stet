@@ -11,7 +11,7 @@ import ./pairs { Threshold }
 import ./reversal { Hiding }
 
 // How a payload of some size will be hidden: in how many blocks, and with which flags.
-pub type Plan { pub readonly threshold: Threshold, blocks: Size, flags: List<u8> }
+pub type Plan { pub readonly threshold: Threshold, pub readonly blocks: Size, flags: List<u8> }
 
 // The plan's blocks have a carrier for every flag and every bit of the payload, and no fewer do.
 // Its flags are those of these pixels.
@@ -77,6 +77,7 @@ pub spec fn Plan.hiding(self, original: [u8], payload: [u8], marked: [u8]) -> Hi
 }
 
 pub simd fn hide(edit pixels: [u8], plan: Plan, take payload: List<u8>) {
+  require plan.blocks <= block_count(pixels)
   proved require plan.is_for(pixels, payload.size)
   claim plan.hiding(old pixels, payload, pixels).is_valid()
   claim is_close(pixels, old pixels, plan.threshold)
@@ -178,6 +179,7 @@ simd fn read_stream(pixels: [u8], threshold: Threshold, payload_size: Size) -> (
 }
 
 simd fn restore(edit pixels: [u8], threshold: Threshold, blocks: Size, flags: [u8]) {
+  require blocks <= block_count(pixels)
   claim is_restoring(pixels, old pixels, threshold, flags, lanes * blocks)
 
   var dealer = Dealer.new(flags)
