@@ -35,6 +35,15 @@ fn embed(picture: cli.File, marked: cli.File, options: Embed) {
   // Nothing is written unless the note went in.
   claim before io.save_new(_, _) { notes.embed returned _ }
 
+  // What's written is the picture that was read, with the note in its pixels.
+  claim before io.save_new(_, saved) {
+    last read_note returned note
+      and last read(picture) returned file
+      and last pgm.find_raster(file) returned raster
+      and raster.is_all_that_differs(saved, file)
+      and notes.is_marked(saved[raster.start..raster.end], file[raster.start..raster.end], note)
+  }
+
   note = read_note(options)
   var file = read(picture)
   raster = find_raster(picture, file)
@@ -49,7 +58,22 @@ fn embed(picture: cli.File, marked: cli.File, options: Embed) {
 fn extract(marked: cli.File, options: Extract) {
   // Nothing is written or printed unless a note came out, which takes a matching checksum.
   claim before io.save_new(_, _) { notes.extract returned _ }
-  claim before io.write_stdout(_) { notes.extract returned _ }
+  claim before io.write_stdout(printed) { last notes.extract returned note and printed == note }
+
+  // The note is taken from the pixels of the picture that was read.
+  claim before notes.extract(pixels) {
+    last read(marked) returned file
+      and last pgm.find_raster(file) returned raster
+      and file.slice(raster.start, raster.end) == pixels
+  }
+
+  // What's written is the picture that was read, with the pixels that were restored.
+  claim before io.save_new(_, saved) {
+    last read(marked) returned file
+      and last pgm.find_raster(file) returned raster
+      and raster.is_all_that_differs(saved, file)
+      and any notes.extract(restored) returned _ { saved[raster.start..raster.end] == restored }
+  }
 
   var file = read(marked)
   raster = find_raster(marked, file)

@@ -161,7 +161,8 @@ pub fn comes_back(original: [u8], note: [u8]) -> Bool fails WontFit {
   found == note and pixels == original
 }
 
-spec fn is_marked(marked: [u8], original: [u8], note: [u8]) -> Bool {
+// Whether the marked pixels are the original ones, with this note in them.
+pub spec fn is_marked(marked: [u8], original: [u8], note: [u8]) -> Bool {
   any hiding: Hiding { is_marked_by(hiding, marked, original, note) }
 }
 

@@ -5,6 +5,14 @@ must not panic
 // Where the pixels are. The bytes around them are kept as they are.
 pub data Raster { start: Size, end: Size }
 
+// Whether two files have the same bytes around these pixels.
+pub spec fn Raster.is_all_that_differs(self, a: [u8], b: [u8]) -> Bool {
+  @start <= @end <= a.size
+    and a.size == b.size
+    and a[..@start] == b[..@start]
+    and a[@end..] == b[@end..]
+}
+
 pub table Problem | message: LogLine {
   not_pgm         | "it isn't a binary PGM picture (P5)"
   bad_header      | "its PGM header is damaged"

@@ -34,3 +34,28 @@ test "missing pixels are refused, however many" {
   expect pixels_in("P5 3 2 255\nabcde") fails :truncated
   expect pixels_in("P5 4294967296 4294967296 255\na") fails :truncated
 }
+
+table Separator   | spelling: Str {
+  space           | " "
+  tab             | "\t"
+  line_feed       | "\n"
+  carriage_return | "\r"
+  comment         | "# 1:10\n"
+}
+
+type Height = Int where 1 <= it <= 3
+
+// Marking changes the pixels, and extraction has to find them in the same place.
+test "where the pixels are depends only on the header" (
+  separators: [Separator; 4],
+  height: Height,
+  rest: List<u8>,
+) {
+  width = rest.size / height + 1
+  [a, b, c, d] = separators
+  head = "P5{a.spelling}{width}{b.spelling}{height}{c.spelling}255{d.spelling}"
+  for first in 0..256 {
+    file = concat([head, [u8(first); 3], rest])
+    expect find_raster(file) == Raster { start: head.size, end: head.size + width * height }
+  }
+}
