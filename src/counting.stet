@@ -79,8 +79,6 @@ pub proof fn mask_counts(mask: u32, pixels: [u8], threshold: Threshold, test: Te
   prove every at in first..first + lanes + 1 {
     count(pixels, threshold, test, at) == before + ones_below(mask, at - first)
   }
-
-  streams.all_ones_are_counted(mask)
 }
 
 pub proof fn counts_only_grow(pixels: [u8], threshold: Threshold, test: Test, end: Int) {

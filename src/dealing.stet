@@ -63,7 +63,6 @@ pub inline fn Collector.collect(edit self, bits: u32, mask: u32) {
     }
   }
 
-  proof streams.all_ones_are_counted(mask)
   @append(compress(bits, mask), mask.count_ones())
 }
 
@@ -126,7 +125,6 @@ inline fn expand(bits: u32, mask: u32) -> u32 {
     spread = expand_group(rest, selected)
     proof streams.group_is_a_mask(mask, 8 * group, selected)
     proof streams.bits_are_joined(spread, 8 * group, expanded)
-    proof streams.bits_move_down(rest, selected.count_ones())
     expanded |= spread <<% (8 * group)
     rest >>= selected.count_ones()
   }

@@ -46,7 +46,6 @@ pub fn read_low_bits(pixels: [u8]) -> List<u8> {
 
   var bytes = List.filled(byte_count, u8(0))
   for at in 0..pixel_count {
-    invariant bytes.size == byte_count
     invariant every k in 0..pixel_count { bit_at(bytes, k) == (k < at and pixels[k] % 2 == 1) }
 
     bytes[at / 8] |= (pixels[at] & 1) << (at % 8)
@@ -62,10 +61,6 @@ pub fn write_low_bits(edit pixels: [u8], bytes: [u8]) {
   claim pixels[pixel_count..] == (old pixels)[pixel_count..]
 
   for at in 0..pixel_count {
-    invariant every k in 0..at { bit_at(bytes, k) == (pixels[k] % 2 == 1) }
-    invariant every k in 0..at { pixels[k] / 2 == (old pixels)[k] / 2 }
-    invariant every k in at..pixels.size { pixels[k] == (old pixels)[k] }
-
     pixels[at] = (pixels[at] & 0xfe) | ((bytes[at / 8] >> (at % 8)) & 1)
   }
 }
@@ -90,14 +85,4 @@ pub proof fn low_bits_read_back(pixels: [u8], bytes: [u8]) {
   claim read_low_bits(pixels) == bytes
 
   streams.same_bits_are_same_bytes(read_low_bits(pixels), bytes, byte_count)
-}
-
-// Putting the lowest bits back is all that it takes to restore the header's pixels.
-pub proof fn low_bits_restore(restored: [u8], original: [u8], bytes: [u8]) {
-  claim if differ_only_in_low_bits(restored, original)
-      and has_low_bits(restored, bytes)
-      and has_low_bits(original, bytes)
-      and restored[pixel_count..] == original[pixel_count..] {
-    restored == original
-  }
 }

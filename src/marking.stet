@@ -106,17 +106,4 @@ pub proof fn marking_stays_close(
 ) {
   require is_marking(marked, original, threshold, stream, end)
   claim is_close(marked, original, threshold)
-
-  prove every at in 0..original.size {
-    (Int(marked[at]) - original[at]).abs() <= (threshold + 1) / 2
-  } by {
-    if at / 2 < original.size / 2 {
-      unfold marked_pair(original, threshold, stream, at / 2)
-      prove (Int(pair_at(marked, at / 2).left) - pair_at(original, at / 2).left).abs()
-        <= (threshold + 1) / 2
-      prove (Int(pair_at(marked, at / 2).right) - pair_at(original, at / 2).right).abs()
-        <= (threshold + 1) / 2
-      cases at % 2 == 0
-    }
-  }
 }

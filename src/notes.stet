@@ -142,8 +142,6 @@ pub fn extract(edit pixels: [u8]) -> List<u8> fails Unreadable {
         }
       }
     }
-  } by {
-    header.low_bits_restore(pixels, original, payload[..header.byte_count])
   }
 
   note = payload[header.byte_count..]
@@ -182,8 +180,12 @@ spec fn is_marked_by(hiding: Hiding, marked: [u8], original: [u8], note: [u8]) -
 fn checksum(threshold: u8, pixels: [u8], note: [u8]) -> u32 {
   claim result == checksum_of(threshold, pixels, note)
 
-  proof crc.crc32_of_concatenation(0, [threshold], pixels)
-  proof crc.crc32_of_concatenation(0, [threshold] + pixels, note)
+  // A CRC that's continued over three pieces is the CRC of the whole.
+  proof {
+    crc.crc32_of_concatenation(0, [threshold], pixels)
+    crc.crc32_of_concatenation(0, [threshold] + pixels, note)
+  }
+
   crc.crc32(crc.crc32(crc.crc32(0, [threshold]), pixels), note)
 }
 

@@ -61,6 +61,8 @@ pub proof fn both_come_back(hiding: Hiding, found: [u8], restored: [u8]) {
   counts_agree(hiding, hiding.end())
   stream_comes_back(hiding, found, hiding.end())
   streams.same_bits_are_same_bytes(found, hiding.stream(), size)
+
+  // The plan had a carrier for every flag, so all of them follow the payload.
   prove every at in 0..count(original, threshold, :needs_flag, hiding.end()) {
     bit_at(found[size..], at) == bit_at(flags, at)
   } by {
@@ -84,7 +86,7 @@ proof fn pair_shows_its_role(hiding: Hiding, at: Int) {
   claim if passes(after, threshold, :is_carrier) { passes(after, threshold, :bit) == bit }
 
   // This holds for the black pairs past the end too, since marking leaves those alone.
-  prove after == before.marked(threshold, bit) by { cases at < hiding.original.size / 2 }
+  prove after == before.marked(threshold, bit)
   pairs.marking_is_reversible(before, threshold, bit)
 }
 
@@ -129,8 +131,6 @@ proof fn pair_comes_back(hiding: Hiding, flags: [u8], at: Int) {
   before = pair_at(original, at)
   bit = dealt_bit(original, threshold, :can_carry, hiding.stream(), at)
   prove pair_at(marked, at) == before.marked(threshold, bit)
-  prove dealt_bit(marked, threshold, :has_flag, flags, at)
-    == (passes(before, threshold, :needs_flag) and passes(before, threshold, :is_stuck))
   pairs.marking_is_reversible(before, threshold, bit)
 }
 
@@ -143,9 +143,5 @@ proof fn pixels_come_back(hiding: Hiding, flags: [u8], restored: [u8]) {
     pair_at(restored, at) == pair_at(hiding.original, at)
   } by {
     if at < hiding.end() { pair_comes_back(hiding, flags, at) }
-  }
-
-  prove every at in 0..restored.size { restored[at] == hiding.original[at] } by {
-    prove pair_at(restored, at / 2) == pair_at(hiding.original, at / 2)
   }
 }

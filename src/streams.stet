@@ -11,17 +11,8 @@ pub proof fn same_bits_are_same_bytes(a: [u8], b: [u8], size: Int) {
   claim a[..size] == b[..size]
 
   prove every at in 0..size { a[at] == b[at] } by {
-    prove every k in 0..8 { has_bit(a[at], k) == has_bit(b[at], k) } by {
-      prove bit_at(a, 8 * at + k) == bit_at(b, 8 * at + k)
-    }
-
-    same_bits_are_same_byte(a[at], b[at])
+    prove every k in 0..8 { has_bit(a[at], k) == has_bit(b[at], k) }
   }
-}
-
-proof fn same_bits_are_same_byte(a: u8, b: u8) {
-  require every k in 0..8 { has_bit(a, k) == has_bit(b, k) }
-  claim a == b by bits
 }
 
 // How many of the places below this one the mask selects.
@@ -34,8 +25,6 @@ pub spec fn ones_below(mask: u32, place: Int) -> Int {
     ones_below(mask, place - 1) + Int(has_bit32(mask, place - 1))
   }
 }
-
-pub proof fn all_ones_are_counted(mask: u32) { claim mask.count_ones() == ones_below(mask, 32) }
 
 // A group of 8 places can be treated as a mask of its own.
 pub proof fn group_is_a_mask(mask: u32, start: Int, group: u32) {
@@ -54,8 +43,6 @@ pub proof fn group_is_a_mask(mask: u32, start: Int, group: u32) {
   }
 
   prove ones_below(group, 8) == group.count_ones() by bits
-
-  all_ones_are_counted(group)
 }
 
 proof fn ones_in_group(mask: u32, start: Int, size: Int) {

@@ -47,10 +47,6 @@ pub simd fn survey(pixels: [u8], threshold: Threshold, payload_size: Size) -> Su
       counting.spare_bits(pixels, threshold, blocks) <= most_bits
     }
 
-    invariant every blocks in 1..=index {
-      counting.spare_bits(pixels, threshold, blocks) < 8 * payload_size
-    }
-
     block = Block.load(pixels, index)
     carriers = block.mask(pair => pair.can_carry(threshold))
     flagged = block.mask(pair => pair.needs_flag(threshold))
@@ -86,7 +82,6 @@ pub simd fn hide(edit pixels: [u8], plan: Plan, take payload: List<u8>) {
   payload.extend(plan.flags)
   var dealer = Dealer.new(payload)
   for index in 0..plan.blocks {
-    invariant dealer.bytes == payload
     invariant dealer.dealt == counting.count(old pixels, threshold, :can_carry, lanes * index)
     invariant is_marking(pixels, old pixels, threshold, payload, lanes * index)
 
@@ -184,12 +179,10 @@ simd fn restore(edit pixels: [u8], threshold: Threshold, blocks: Size, flags: [u
 
   var dealer = Dealer.new(flags)
   for index in 0..blocks {
-    invariant dealer.bytes == flags
     invariant dealer.dealt == counting.count(old pixels, threshold, :has_flag, lanes * index)
     invariant is_restoring(pixels, old pixels, threshold, flags, lanes * index)
 
     block = Block.load(pixels, index)
-    prove every k in 0..lanes { block.pair(k) == pair_at(old pixels, lanes * index + k) }
     flagged = block.mask(pair => pair.has_flag(threshold))
     proof counting.mask_counts(flagged, old pixels, threshold, :has_flag, index)
     stuck = if flagged == 0 { 0 } else { dealer.deal(flagged) }
