@@ -38,21 +38,44 @@ a 4.5 MB note, and is held in memory once.
 
 ## What's proved
 
-- For every pair of pixels, threshold and bit, marking moves neither pixel by more than half the
-  threshold, rounded up, so neither wraps around.
-- A marked pair shows whether it holds a bit, which bit, and whether it has a flag. With that flag,
-  it's restored exactly.
-- The chosen threshold is the gentlest of those tried that was found to have room, and the search
-  gives up only if none was. Counting that room is only tested.
-- A refused note leaves the pixels alone, and no file is written. The only call that writes a file
-  is one that creates a new one.
+These hold for any pixels and any note, on the vector code that really runs. The claims are on
+`embed`, `extract` and `comes_back` in src/notes.stet.
+
+- If a note goes in, the marked pixels alone give back that exact note and every original pixel.
+- No pixel of the picture moves by more than half the threshold, rounded up, so none wraps around.
+- A note goes in if it fits at any tried threshold, and takes the gentlest of those. It *fits* if
+  marking could stop after some block of 32 pairs, with a carrier for each bit of the note and of
+  its bookkeeping.
+- A note that doesn't fit is refused, and leaves the pixels alone. The room that the refusal names
+  is exact: every note up to that size fits, and no larger one does.
+- Extraction gives out a note and an original only if they match the CRC-32 in the picture's header.
+- No pixels, however damaged or forged, can make embedding or extraction crash or hang, as long as
+  there's enough memory.
+
+These are about files, and their claims are in src/main.stet and src/pgm.stet.
+
+- The only call that writes a file is one that creates a new one. After a refusal, or a failed
+  extraction, no file is written.
+- A file that's written is the one that was read, with its pixels marked or restored, and every
+  other byte as it was. `extract` prints only the note on standard output.
 - No file can make the PGM reader crash, or point it past the file's end.
+
+The claims' words are defined in src/streams.stet, src/counting.stet and src/marking.stet, and
+src/reversal.stet says why marking can be undone. None of those is part of the built program. The
+proofs trust Stet's compiler and standard library.
 
 ## What's only tested or checked
 
-- That a whole picture and its note come back is tested: against a plain version on generated
-  pictures, on a sample that pins the format, and at 100 megapixels. That covers the vector code
-  which splits the pairs and deals the bits.
-- Every extraction checks the note and the restored pixels against a CRC-32 before it gives out
-  either. That catches accidents, but not forgery.
+- That the PGM reader finds the right pixels, and finds them in the same place after marking, is
+  only tested. So the round trip is proved for pixels, and tested for whole files, up to 100
+  megapixels.
+- So is the rest of the command: its options, which files it opens, that it does write and print,
+  and its messages and exit codes.
+- The claims about room take the list of thresholds, and which pairs are carriers or have flags,
+  from the code. Away from black and white, the carriers are proved to be just the pairs with a
+  small difference. The rest is tested against a plain version.
+- That old pictures stay readable is tested, since the proofs only compare this version with
+  itself. Each of the ten thresholds has a marked sample, and a fingerprint of every possible pair.
+- An edited picture is caught by checking the CRC-32 on every extraction. That misses about one
+  accident in four billion, and doesn't catch forgery.
 - That a crash, a full disk or a second run leaves no partial output is tested in simulation.
