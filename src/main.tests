@@ -43,6 +43,19 @@ test "a note can come from a file, and can be empty" with scenarios {
   })
 }
 
+// The second is Latin-1, and the third is the character that std uses to escape that one's 0xe9.
+test "a note on the command line comes back as the bytes that were typed" with scenarios {
+  typed = each(copy "tesséra".bytes, concat(["tess", [0xe9], "ra"]), copy "\u{10fee9}".bytes)
+  with_tool(() => {
+    argument = system.decode_file_name(typed)
+    expect run_command("embed dig.pgm marked.pgm --note '{argument}'").exit_code == 0
+
+    var marked = read_file_bytes("marked.pgm") else panic("it was just written")
+    raster = pgm.find_raster(marked)
+    expect notes.extract(edit marked[raster.start..raster.end]) == typed
+  })
+}
+
 test "a note that won't fit is refused, and nothing is written" with scenarios {
   with_tool(() => {
     expect run_command("embed dig.pgm marked.pgm --note {"x".repeat(37)}")

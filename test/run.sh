@@ -29,6 +29,12 @@ expect_exit 0 "$PROGRAM" extract finds/marked.pgm --restore back.pgm
 cmp note out
 cmp photos/dig.pgm back.pgm
 
+# A note that's typed in Latin-1 isn't UTF-8, and still has to come back as it was.
+printf 'tess\351ra' > typed
+expect_exit 0 "$PROGRAM" embed photos/dig.pgm typed.pgm --note "$(cat typed)"
+expect_exit 0 "$PROGRAM" extract typed.pgm
+cmp typed out
+
 expect_exit 1 "$PROGRAM" embed photos/dig.pgm full.pgm --note-file photos/dig.pgm
 expect_text err 'room for 232'
 test ! -e full.pgm
