@@ -94,7 +94,8 @@ fn describe_room(note_size: Size, room: Size?) -> Text {
 }
 
 fn read_note(options: Embed) -> List<u8> {
-  if options.note is some(text) { return copy text.bytes }
+  // In an argument, bytes that aren't UTF-8 arrive escaped.
+  if options.note is some(text) { return system.raw_name_bytes(text) }
   read(options.note_file else panic("the options have one kind of note"))
 }
 
