@@ -8,6 +8,11 @@ import ./pgm
 // No file is replaced or removed.
 claim never uses files except [files.read, io.save_new]
 
+// Apart from the help, all output comes from the two commands, whose claims say what it is.
+claim never uses io.save_new except [embed, extract]
+claim never uses io.write_stdout except [embed, extract]
+claim never uses Stdout except [cli.read, cli.report, io.write_stdout]
+
 // Tucks a note into a grayscale photograph, and later removes it to restore the original pixels.
 data Options { command: Command }
 
@@ -44,6 +49,10 @@ fn embed(picture: cli.File, marked: cli.File, options: Embed) {
       and notes.is_marked(saved[raster.start..raster.end], file[raster.start..raster.end], note)
   }
 
+  // It goes under the name that was given, and a run that succeeds has saved it.
+  claim before io.save_new(path, _) { path == marked.path() }
+  claim if succeeds { io.save_new returned _ }
+
   note = read_note(options)
   var file = read(picture)
   raster = find_raster(picture, file)
@@ -74,6 +83,11 @@ fn extract(marked: cli.File, options: Extract) {
       and raster.is_all_that_differs(saved, file)
       and any notes.extract(restored) returned _ { saved[raster.start..raster.end] == restored }
   }
+
+  // A run that succeeds has printed the note once, and saved the original where it was asked to.
+  claim if succeeds { last notes.extract returned note and io.printed() == note }
+  claim before io.save_new(path, _) { options.restore is some(name) and path == name.path() }
+  claim if succeeds and options.restore is not none { io.save_new returned _ }
 
   var file = read(marked)
   raster = find_raster(marked, file)
