@@ -108,6 +108,17 @@ fn describe_room(note_size: Size, room: Size?) -> Text {
 }
 
 fn read_note(options: Embed) -> List<u8> {
+  // The note is the very bytes that were typed, or all that its file holds.
+  claim every typed: List<u8> {
+    if options.note is some(text) and text == system.decode_file_name(typed) {
+      succeeds and result == typed
+    }
+  }
+
+  claim if succeeds and options.note_file is some(name) {
+    last read(name) returned file and result == file
+  }
+
   // In an argument, bytes that aren't UTF-8 arrive escaped.
   if options.note is some(text) { return system.raw_name_bytes(text) }
   read(options.note_file else panic("the options have one kind of note"))
@@ -118,6 +129,10 @@ fn find_raster(name: cli.File, file: [u8]) -> pgm.Raster {
 }
 
 fn read(name: cli.File) -> List<u8> {
+  claim if succeeds {
+    last io.read(path, _) returned file and path == name.path() and result == file
+  }
+
   io.read(name.path()) catch e { fail Failure.bad_input(e.unquoted()) }
 }
 
