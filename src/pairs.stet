@@ -88,6 +88,22 @@ pub proof fn small_differences_carry(pair: Pair, threshold: Threshold) {
   claim pair.can_carry(threshold) == (-threshold <= difference(pair) < threshold)
 }
 
+// The claims about room count carriers and flags, so this says which pairs those are, at any
+// brightness, and without the code's tricks on bytes.
+pub proof fn carriers_and_flags(pair: Pair, threshold: Threshold) {
+  spec is_usable = could_differ_by(pair, 3 * threshold)
+  spec could_move_twice = could_differ_by(pair, difference(pair).abs() + 2 * threshold)
+
+  claim pair.can_carry(threshold) == (is_usable and -threshold <= difference(pair) < threshold)
+  claim pair.needs_flag(threshold) == (is_usable and not could_move_twice)
+}
+
+// Whether two pixels with this pair's mean could be this far apart, without passing black or white.
+spec fn could_differ_by(pair: Pair, gap: Int) -> Bool {
+  darker = (pair.left + pair.right) / 2 - gap / 2
+  0 <= darker and darker + gap <= 255
+}
+
 spec fn difference(pair: Pair) -> Int { Int(pair.left) - pair.right }
 
 // The size of the difference.
