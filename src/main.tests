@@ -84,6 +84,33 @@ test "an unmarked or altered picture gives no note and no original" with scenari
   })
 }
 
+// Runs extract on a marked picture whose PGM header has been replaced.
+fn extract_with_header(head: Str) -> CommandResult {
+  marked = read_file_bytes("marked.pgm") else panic("it was just written")
+  write_file("edited.pgm", concat([head, marked[pgm.find_raster(marked).start..]]))
+  run_command("extract edited.pgm --restore back.pgm")
+}
+
+// The second one changes the picture's shape, which is an open question in NOTES.md.
+test "a note survives a new header that has as many pixels" with scenarios {
+  head = each("P5 40 24 255\n", "P5 24 40 255\n")
+  with_marked_picture(() => {
+    expect extract_with_header(head) == CommandResult { stdout: "x" }
+    original = photograph()
+    expect read_file_bytes("back.pgm")
+      == concat([head, original[pgm.find_raster(original).start..]])
+  })
+}
+
+test "a new header with fewer or more pixels gives no note and no original" with scenarios {
+  head = each("P5 40 23 255\n", "P5 31 31 255\n")
+  with_marked_picture(() => {
+    expect extract_with_header(head)
+      == failed(1, "edited.pgm: it has been altered since it was marked")
+    expect read_file_bytes("back.pgm") is none
+  })
+}
+
 test "no file is overwritten" with scenarios {
   with_tool(() => {
     _ = run_command("embed dig.pgm marked.pgm --note x")
