@@ -1,6 +1,12 @@
 # Notes
 
 ## Open questions
+- **Should the checksum cover the picture's shape?** It doesn't, which leaves a hole in rule 5. If a
+  marked picture's header is changed from 72 by 48 to 48 by 72, `extract --restore` succeeds, and
+  writes the right pixels in the wrong rows. Covering the width needs a new format, which earlier
+  versions couldn't read, and wouldn't protect the pictures that are already marked.
+- **Should a copy be as private as its source?** For now a marked or restored picture gets the
+  permissions of any new file, so others may be able to read the copy of a private photograph.
 - **Which file format?** SPEC.md says only "uncompressed" and "grayscale". The command takes 8-bit
   binary PGM (P5, with 255 as white) and refuses anything else, so TIFF files have to be converted,
   and 16-bit pictures can't be marked.
@@ -12,16 +18,24 @@
 2. No pixel wraps around: a bright one never turns dark, nor a dark one bright.
 3. My picture is marked with the gentlest tried threshold that fits the note and its bookkeeping.
 4. A note that won't fit is refused, and nothing is written.
-5. I'm never handed a wrong note or a wrong "original" from an unmarked or edited picture.
+5. I'm never handed a wrong note or a wrong "original" from an unmarked or edited picture. The first
+   open question has the exception.
 6. No file of mine is ever overwritten or left half written.
 
 ## Other rules
 - Pictures that were marked by an earlier version stay readable. A new format needs a new signature.
 - The bookkeeping takes the first 128 pixels and 16 bytes of room, so even an empty note needs a
   picture of 384 pixels.
+- If an option is given twice, the last one counts, so `--note a --note b` embeds just "b".
+- The pixels start one whitespace byte after the header's 255, or after a comment that touches it.
+  So with CR LF there, the LF counts as the first pixel, and the last byte is left after the pixels.
 - Pixels are paired in the file's order, so in a picture of odd width, some pairs span two rows.
 - The PGM header, its comments and any bytes after the pixels are copied unchanged. The checksum
   doesn't cover them, so a note survives a tool that rewrites only the header.
+- A picture is saved before anything is printed. If only the printing fails, the exit code is 3, and
+  the saved picture stays.
+- A run that's killed while it saves NAME may leave a hidden file, `.NAME.….saving~`, beside it. The
+  next run that saves NAME removes it.
 - A marked picture can be marked again. Extraction removes the latest note, and leaves the picture
   as it was before that one.
 - An edit that only changes the spare bits after a note goes unreported, since the note and the

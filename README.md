@@ -46,6 +46,9 @@ These hold for any pixels and any note, on the vector code that really runs. The
 - A note goes in if it fits at any tried threshold, and takes the gentlest of those. It *fits* if
   marking could stop after some block of 32 pairs, with a carrier for each bit of the note and of
   its bookkeeping.
+- The carriers are exactly the pairs with a small difference, unless their mean is too near black or
+  white. A pair costs a bit of bookkeeping only if moving it apart twice would pass black or white.
+  These two claims are in src/pairs.stet.
 - A note that doesn't fit is refused, and leaves the pixels alone. The room that the refusal names
   is exact: every note up to that size fits, and no larger one does.
 - Extraction gives out a note and an original only if they match the CRC-32 in the picture's header.
@@ -56,8 +59,11 @@ These are about files, and their claims are in src/main.stet and src/pgm.stet.
 
 - The only call that writes a file is one that creates a new one. After a refusal, or a failed
   extraction, no file is written.
-- A file that's written is the one that was read, with its pixels marked or restored, and every
-  other byte as it was. `extract` prints only the note on standard output.
+- The note that goes in is exactly the bytes after `--note`, or all that the note's file holds.
+- A file that's written is the one that was named and read, with its pixels marked or restored, and
+  every other byte as it was. It goes under the name that was given for it.
+- A command that succeeds has saved the file that was asked for. `extract` has then printed the note
+  once, and nothing else, on standard output.
 - No file can make the PGM reader crash, or point it past the file's end.
 
 The claims' words are defined in src/streams.stet, src/counting.stet and src/marking.stet, and
@@ -69,13 +75,12 @@ proofs trust Stet's compiler and standard library.
 - That the PGM reader finds the right pixels, and finds them in the same place after marking, is
   only tested. So the round trip is proved for pixels, and tested for whole files, up to 100
   megapixels.
-- So is the rest of the command: its options, which files it opens, that it does write and print,
-  and its messages and exit codes.
-- The claims about room take the list of thresholds, and which pairs are carriers or have flags,
-  from the code. Away from black and white, the carriers are proved to be just the pairs with a
-  small difference. The rest is tested against a plain version.
+- So is the rest of the command: reading its options, its messages and its exit codes.
+- The claims about room take the list of thresholds from the code. It's tested against a plain
+  version.
 - That old pictures stay readable is tested, since the proofs only compare this version with
   itself. Each of the ten thresholds has a marked sample, and a fingerprint of every possible pair.
-- An edited picture is caught by checking the CRC-32 on every extraction. That misses about one
-  accident in four billion, and doesn't catch forgery.
-- That a crash, a full disk or a second run leaves no partial output is tested in simulation.
+- Edited pixels are caught by checking the CRC-32 on every extraction. That misses about one accident
+  in four billion, and doesn't catch forgery, or a PGM header that gives the same pixels a new shape.
+- That a crash, a full disk or a second run leaves no partial file under the output's name is tested
+  in simulation.
