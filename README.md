@@ -75,7 +75,8 @@ proofs trust Stet's compiler and standard library.
 - That the PGM reader finds the right pixels, and finds them in the same place after marking, is
   only tested. So the round trip is proved for pixels, and tested for whole files, up to 100
   megapixels.
-- So is the rest of the command: reading its options, its messages and its exit codes.
+- So is the rest of the command: reading its options and passing them to `embed` or `extract`, its
+  messages and its exit codes.
 - The claims about room take the list of thresholds from the code. It's tested against a plain
   version.
 - That old pictures stay readable is tested, since the proofs only compare this version with
