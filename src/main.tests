@@ -137,6 +137,24 @@ test "bad input and bad options exit with 2" with scenarios {
   })
 }
 
+test "an option that's given twice is refused by name, and nothing is written" with scenarios {
+  (option, arguments) = each(
+    ("--note", "embed dig.pgm a.pgm --note 'SF 1042' --note 'SF 1043'"),
+    ("--note", "embed --note=x dig.pgm a.pgm --note x"),
+    ("--note-file", "embed dig.pgm a.pgm --note-file first --note-file second"),
+    ("--restore", "extract marked.pgm --restore a.pgm --restore b.pgm"),
+    ("--restore", "extract --restore=a.pgm marked.pgm --restore a.pgm"),
+  )
+  with_marked_picture(() => {
+    write_file("first", "SF 1042")
+    write_file("second", "SF 1043")
+    outcome = run_command(arguments)
+    expect outcome.exit_code == 2 and outcome.stdout == ""
+    expect outcome.stderr.contains("{option} was given twice")
+    expect read_file_bytes("a.pgm") is none and read_file_bytes("b.pgm") is none
+  })
+}
+
 table Writer  | arguments: Str {
   first_note  | "embed dig.pgm out.pgm --note first"
   second_note | "embed dig.pgm out.pgm --note second"
