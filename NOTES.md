@@ -26,7 +26,6 @@
 - Pictures that were marked by an earlier version stay readable. A new format needs a new signature.
 - The bookkeeping takes the first 128 pixels and 16 bytes of room, so even an empty note needs a
   picture of 384 pixels.
-- If an option is given twice, the last one counts, so `--note a --note b` embeds just "b".
 - The pixels start one whitespace byte after the header's 255, or after a comment that touches it.
   So with CR LF there, the LF counts as the first pixel, and the last byte is left after the pixels.
 - Pixels are paired in the file's order, so in a picture of odd width, some pairs span two rows.

@@ -14,13 +14,14 @@ Build it with `stet build`, which writes tmp/main. Then:
 - Pictures are 8-bit binary PGM files (P5). A restored file matches the original byte for byte.
 - `--note-file FILE` takes the note from a file, which may hold any bytes. `extract` prints exactly
   those bytes, with no newline added. Without `--restore`, it only prints the note.
+- An option that's given twice is refused, even with the same value. Put two finds in one note.
 - It never overwrites a file, so each output needs a new name.
 - Cropping, retouching or lossy compression destroys a note. It isn't encrypted or signed.
 
 | Exit code | Meaning |
 |-|-|
 | 1 | The note won't fit (the message says what would), there's no note, or the picture was altered |
-| 2 | A wrong option, or an input that can't be read or isn't a supported picture |
+| 2 | A wrong or repeated option, or an input that can't be read or isn't a supported picture |
 | 3 | An output couldn't be written, or its name is taken |
 
 ## How it works

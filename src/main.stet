@@ -157,7 +157,10 @@ fn report_error(exit_code: u8, message: Str) -> u8 {
 }
 
 fn main() -> u8 {
-  options = cli.read<Options>("picture-notes") catch e { return cli.report(e) }
+  options = cli.read<Options>("picture-notes", reject_repeats: true) catch e {
+    return cli.report(e)
+  }
+
   run(options.command) catch failure {
     return match failure {
       :refused(message) => report_error(1, message)
