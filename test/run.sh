@@ -58,5 +58,13 @@ cmp "$samples/sherd.pgm" sherd.pgm
 expect_exit 0 "$PROGRAM" embed sherd.pgm sherd-marked.pgm --note-file "$samples/sherd.txt"
 cmp "$samples/sherd-marked.pgm" sherd-marked.pgm
 
+# A picture's shape is part of the evidence, so the same pixels in other rows are an edit.
+expect_exit 0 "$PROGRAM" embed "$samples/sherd.pgm" upright.pgm --note 'SF 1042'
+{ printf 'P5\n48 72\n255\n'; tail -c 3456 upright.pgm; } > turned.pgm
+expect_exit 1 "$PROGRAM" extract turned.pgm --restore scrambled.pgm
+expect_text err 'it has been altered since it was marked'
+test ! -s out
+test ! -e scrambled.pgm
+
 expect_exit 0 "$PROGRAM" --help
 expect_text out usage
