@@ -91,9 +91,8 @@ fn extract_with_header(head: Str) -> CommandResult {
   run_command("extract edited.pgm --restore back.pgm")
 }
 
-// The second one changes the picture's shape, which is an open question in NOTES.md.
-test "a note survives a new header that has as many pixels" with scenarios {
-  head = each("P5 40 24 255\n", "P5 24 40 255\n")
+test "a note survives a new header that has the same shape" with scenarios {
+  head = each("P5 40 24 255\n", "P5\n# 24 40\n040\t24 # high\r255# white\n")
   with_marked_picture(() => {
     expect extract_with_header(head) == CommandResult { stdout: "x" }
     original = photograph()
@@ -102,13 +101,43 @@ test "a note survives a new header that has as many pixels" with scenarios {
   })
 }
 
+fn expect_refusal_of_header(head: Str) {
+  refusal = failed(1, "edited.pgm: it has been altered since it was marked")
+  expect extract_with_header(head) == refusal
+  expect run_command("extract edited.pgm") == refusal
+  expect read_file_bytes("back.pgm") is none
+}
+
+test "no other shape of the same pixels gives a note or an original" with scenarios {
+  with_marked_picture(() => {
+    for width in 1..=960 {
+      if 960 % width == 0 and width != 40 {
+        expect_refusal_of_header("P5 {width} {960 / width} 255\n")
+      }
+    }
+  })
+}
+
+type Side = Int where 0 <= it <= 64
+
+// Some of these have too few pixels to hold a note, and some have more than the file does.
+test "any other width or height is refused as an edit" (width: Side, height: Side) with scenarios {
+  if width == 40 and height == 24 { return }
+  with_marked_picture(() => expect_refusal_of_header("P5 {width} {height} 255\n"))
+}
+
+test "so is a width or height at any of the reader's limits" with scenarios {
+  side = each("0", "1", "127", "128", "961", "4294967296", "99999999999999999999")
+  with_marked_picture(() => {
+    for shape in ["{side} 1", "{side} 24", "40 {side}", "{side} {side}"] {
+      expect_refusal_of_header("P5 {shape} 255\n")
+    }
+  })
+}
+
 test "a new header with fewer or more pixels gives no note and no original" with scenarios {
   head = each("P5 40 23 255\n", "P5 31 31 255\n")
-  with_marked_picture(() => {
-    expect extract_with_header(head)
-      == failed(1, "edited.pgm: it has been altered since it was marked")
-    expect read_file_bytes("back.pgm") is none
-  })
+  with_marked_picture(() => expect_refusal_of_header(head))
 }
 
 test "no file is overwritten" with scenarios {
