@@ -1,10 +1,6 @@
 # Notes
 
 ## Open questions
-- **Should the checksum cover the picture's shape?** It doesn't, which leaves a hole in rule 5. If a
-  marked picture's header is changed from 72 by 48 to 48 by 72, `extract --restore` succeeds, and
-  writes the right pixels in the wrong rows. Covering the width needs a new format, which earlier
-  versions couldn't read, and wouldn't protect the pictures that are already marked.
 - **Should a copy be as private as its source?** For now a marked or restored picture gets the
   permissions of any new file, so others may be able to read the copy of a private photograph.
 - **Which file format?** SPEC.md says only "uncompressed" and "grayscale". The command takes 8-bit
@@ -18,19 +14,23 @@
 2. No pixel wraps around: a bright one never turns dark, nor a dark one bright.
 3. My picture is marked with the gentlest tried threshold that fits the note and its bookkeeping.
 4. A note that won't fit is refused, and nothing is written.
-5. I'm never handed a wrong note or a wrong "original" from an unmarked or edited picture. The first
-   open question has the exception.
+5. I'm never handed a wrong note or a wrong "original" from an unmarked or edited picture, nor any
+   note or "original" from one whose width or height has changed. Only a picture that an earlier
+   version marked (signature PN1) can't have its shape checked.
 6. No file of mine is ever overwritten or left half written.
+7. Every picture that an earlier version marked still gives back its exact note and original.
 
 ## Other rules
-- Pictures that were marked by an earlier version stay readable. A new format needs a new signature.
+- A new format needs a new signature.
 - The bookkeeping takes the first 128 pixels and 16 bytes of room, so even an empty note needs a
   picture of 384 pixels.
 - The pixels start one whitespace byte after the header's 255, or after a comment that touches it.
   So with CR LF there, the LF counts as the first pixel, and the last byte is left after the pixels.
 - Pixels are paired in the file's order, so in a picture of odd width, some pairs span two rows.
-- The PGM header, its comments and any bytes after the pixels are copied unchanged. The checksum
-  doesn't cover them, so a note survives a tool that rewrites only the header.
+- The PGM header, its comments and any bytes after the pixels are copied unchanged. Of those, the
+  checksum covers only the width and height, so a note survives new spacing or comments.
+- A marked file that's cut short is reported as altered (exit 1), since it looks just like one whose
+  height was raised. If it's unmarked, marked PN1, or cut within 128 pixels, it's bad input (exit 2).
 - A picture is saved before anything is printed. If only the printing fails, the exit code is 3, and
   the saved picture stays.
 - A run that's killed while it saves NAME may leave a hidden file, `.NAME.….saving~`, beside it. The

@@ -16,7 +16,11 @@ Build it with `stet build`, which writes tmp/main. Then:
   those bytes, with no newline added. Without `--restore`, it only prints the note.
 - An option that's given twice is refused, even with the same value. Put two finds in one note.
 - It never overwrites a file, so each output needs a new name.
-- Cropping, retouching or lossy compression destroys a note. It isn't encrypted or signed.
+- Cropping, retouching, lossy compression or a new width or height destroys a note. It isn't
+  encrypted or signed.
+- Pictures that an earlier version marked are still read, but **their shape can't be checked**: with
+  the width and height swapped, one still gives its note, and an "original" with scrambled rows. To
+  protect one, restore it, look at it, and mark it again. Earlier versions can't read new marks.
 
 | Exit code | Meaning |
 |-|-|
@@ -42,7 +46,9 @@ a 4.5 MB note, and is held in memory once.
 These hold for any pixels and any note, on the vector code that really runs. The claims are on
 `embed`, `extract` and `comes_back` in src/notes.stet.
 
-- If a note goes in, the marked pixels alone give back that exact note and every original pixel.
+- If a note goes in, the marked pixels alone give back that exact note and every original pixel,
+  in the shape that they were marked in. Pixels in the earlier format do so in any shape.
+- The same pixels in any other shape are always refused, unless they're in the earlier format.
 - No pixel of the picture moves by more than half the threshold, rounded up, so none wraps around.
 - A note goes in if it fits at any tried threshold, and takes the gentlest of those. It *fits* if
   marking could stop after some block of 32 pairs, with a carrier for each bit of the note and of
@@ -52,7 +58,8 @@ These hold for any pixels and any note, on the vector code that really runs. The
   These two claims are in src/pairs.stet.
 - A note that doesn't fit is refused, and leaves the pixels alone. The room that the refusal names
   is exact: every note up to that size fits, and no larger one does.
-- Extraction gives out a note and an original only if they match the CRC-32 in the picture's header.
+- Extraction gives out a note and an original only if they match the checksum in the picture's
+  header. That's a CRC-32, which in today's format also covers the shape.
 - No pixels, however damaged or forged, can make embedding or extraction crash or hang, as long as
   there's enough memory.
 
@@ -63,6 +70,7 @@ These are about files, and their claims are in src/main.stet and src/pgm.stet.
 - The note that goes in is exactly the bytes after `--note`, or all that the note's file holds.
 - A file that's written is the one that was named and read, with its pixels marked or restored, and
   every other byte as it was. It goes under the name that was given for it.
+- The shape that's recorded or checked is the one that the PGM reader found.
 - A command that succeeds has saved the file that was asked for. `extract` has then printed the note
   once, and nothing else, on standard output.
 - No file can make the PGM reader crash, or point it past the file's end.
@@ -82,7 +90,7 @@ proofs trust Stet's compiler and standard library.
   version.
 - That old pictures stay readable is tested, since the proofs only compare this version with
   itself. Each of the ten thresholds has a marked sample, and a fingerprint of every possible pair.
-- Edited pixels are caught by checking the CRC-32 on every extraction. That misses about one accident
-  in four billion, and doesn't catch forgery, or a PGM header that gives the same pixels a new shape.
+- Edited pixels, and a new shape with fewer or more pixels, are caught by checking the checksum on
+  every extraction. That misses about one accident in four billion, and doesn't catch forgery.
 - That a crash, a full disk or a second run leaves no partial file under the output's name is tested
   in simulation.

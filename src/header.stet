@@ -1,23 +1,40 @@
 // The header says how a picture was marked. It has to be readable before the threshold is known, so
 // it simply replaces the lowest bits of the first 128 pixels, lowest bit of each byte first.
 //
-//   3 bytes  "PN1"
+//   3 bytes  "PN2"
 //   1 byte   the threshold
 //   8 bytes  the note's size in bytes, little-endian
-//   4 bytes  the CRC-32 of the threshold, the original pixels and the note, little-endian
+//   4 bytes  the checksum, little-endian
+//
+// The checksum is the CRC-32 of the threshold, the original pixels and the note, XORed with the
+// code of the picture's shape (see shapes.stet). Earlier versions wrote "PN1", and left the shape
+// out.
 import ./pairs { Threshold }
+import ./shapes { Shape }
 import ./streams { bit_at }
 
-const signature = "PN1"
+pub table Format | signature: Str {
+  without_shape  | "PN1"
+  with_shape     | "PN2"
+}
+
 pub const byte_count = 16
 pub const pixel_count = 8 * byte_count
 
-pub data Header { threshold: Threshold, note_size: Size, checksum: u32 }
+pub data Header { format: Format, threshold: Threshold, note_size: Size, checksum: u32 }
+
+// The picture's shape, if the checksum covers it.
+pub fn Header.covered(self, shape: Shape) -> Shape? {
+  match @format {
+    :without_shape => none
+    :with_shape => shape
+  }
+}
 
 pub fn Header.encode(self) -> List<u8> {
   claim result.size == byte_count and decode(result) == self
 
-  var bytes = copy signature.bytes
+  var bytes = copy @format.signature.bytes
   bytes.push(@threshold)
   bytes.put_le64(u64(@note_size))
   bytes.put_le32(@checksum)
@@ -26,8 +43,9 @@ pub fn Header.encode(self) -> List<u8> {
 
 // Returns none if the bytes aren't a header.
 fn decode(bytes: [u8]) -> Header? {
-  if bytes.size != byte_count or not bytes.starts_with(signature) { return none }
+  if bytes.size != byte_count { return none }
   Header {
+    format: try Format.all.first_where(format => bytes.starts_with(format.signature)),
     threshold: try Threshold.of(bytes[3]),
     note_size: try Size.of(bytes.load_le64(4)),
     checksum: bytes.load_le32(12),

@@ -2,6 +2,7 @@
 import cli
 import io
 import system
+import ./header
 import ./notes
 import ./pgm
 
@@ -40,13 +41,18 @@ fn embed(picture: cli.File, marked: cli.File, options: Embed) {
   // Nothing is written unless the note went in.
   claim before io.save_new(_, _) { notes.embed returned _ }
 
-  // What's written is the picture that was read, with the note in its pixels.
+  // What's written is the picture that was read, with the note and its shape in its pixels.
   claim before io.save_new(_, saved) {
     last read_note returned note
       and last read(picture) returned file
       and last pgm.find_raster(file) returned raster
       and raster.is_all_that_differs(saved, file)
-      and notes.is_marked(saved[raster.start..raster.end], file[raster.start..raster.end], note)
+      and notes.is_marked(
+        saved[raster.start..raster.end],
+        file[raster.start..raster.end],
+        raster.shape,
+        note,
+      )
   }
 
   // It goes under the name that was given, and a run that succeeds has saved it.
@@ -56,7 +62,7 @@ fn embed(picture: cli.File, marked: cli.File, options: Embed) {
   note = read_note(options)
   var file = read(picture)
   raster = find_raster(picture, file)
-  threshold = notes.embed(edit file[raster.start..raster.end], note) catch refusal {
+  threshold = notes.embed(edit file[raster.start..raster.end], raster.shape, note) catch refusal {
     fail Failure.refused("the note won't fit: {describe_room(note.size, refusal.room)}")
   }
 
@@ -69,11 +75,12 @@ fn extract(marked: cli.File, options: Extract) {
   claim before io.save_new(_, _) { notes.extract returned _ }
   claim before io.write_stdout(printed) { last notes.extract returned note and printed == note }
 
-  // The note is taken from the pixels of the picture that was read.
-  claim before notes.extract(pixels) {
+  // The note is taken from the pixels of the picture that was read, and checked against its shape.
+  claim before notes.extract(pixels, shape) {
     last read(marked) returned file
       and last pgm.find_raster(file) returned raster
       and file.slice(raster.start, raster.end) == pixels
+      and shape == raster.shape
   }
 
   // What's written is the picture that was read, with the pixels that were restored.
@@ -81,7 +88,14 @@ fn extract(marked: cli.File, options: Extract) {
     last read(marked) returned file
       and last pgm.find_raster(file) returned raster
       and raster.is_all_that_differs(saved, file)
-      and any notes.extract(restored) returned _ { saved[raster.start..raster.end] == restored }
+      and any notes.extract(restored, _) returned _ { saved[raster.start..raster.end] == restored }
+  }
+
+  // If a picture has enough pixels for a note, nothing else decides whether it's refused.
+  claim after read(_) returned file {
+    if pgm.find_raster(file) returns raster {
+      if raster.end - raster.start >= header.pixel_count { notes.extract called }
+    }
   }
 
   // A run that succeeds has printed the note once, and saved the original where it was asked to.
@@ -90,16 +104,30 @@ fn extract(marked: cli.File, options: Extract) {
   claim if succeeds and options.restore is not none { io.save_new returned _ }
 
   var file = read(marked)
+  if has_impossible_shape(file) { fail altered(marked) }
   raster = find_raster(marked, file)
-  note = notes.extract(edit file[raster.start..raster.end]) catch reason {
-    fail Failure.refused(match reason {
-      :no_note => "{marked}: it holds no note"
-      :damaged => "{marked}: it has been altered since it was marked"
-    })
+  note = notes.extract(edit file[raster.start..raster.end], raster.shape) catch reason {
+    fail match reason {
+      :no_note => Failure.refused("{marked}: it holds no note")
+      :damaged => altered(marked)
+    }
   }
 
   if options.restore is some(original) { save(original, file) }
   print(note)
+}
+
+// Whether a picture that was marked with its shape now has one that leaves no checksum to test,
+// since it has more pixels than the file does, or too few for a note's header.
+fn has_impossible_shape(file: [u8]) -> Bool {
+  start = pgm.find_start(file) else return false
+  if header.find(file[start..])?.format != header.Format.with_shape { return false }
+  raster = pgm.find_raster(file) catch _ { return true }
+  raster.end - raster.start < header.pixel_count
+}
+
+fn altered(name: cli.File) -> Failure {
+  :refused("{name}: it has been altered since it was marked")
 }
 
 fn describe_room(note_size: Size, room: Size?) -> Text {

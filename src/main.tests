@@ -52,7 +52,7 @@ test "a note on the command line comes back as the bytes that were typed" with s
 
     var marked = read_file_bytes("marked.pgm") else panic("it was just written")
     raster = pgm.find_raster(marked)
-    expect notes.extract(edit marked[raster.start..raster.end]) == typed
+    expect notes.extract(edit marked[raster.start..raster.end], raster.shape) == typed
   })
 }
 
@@ -138,6 +138,44 @@ test "so is a width or height at any of the reader's limits" with scenarios {
 test "a new header with fewer or more pixels gives no note and no original" with scenarios {
   head = each("P5 40 23 255\n", "P5 31 31 255\n")
   with_marked_picture(() => expect_refusal_of_header(head))
+}
+
+test "a marked picture that's cut short has been altered, but an unmarked one is bad input"
+    with scenarios {
+  with_marked_picture(() => {
+    marked = read_file_bytes("marked.pgm") else panic("it was just written")
+    write_file("cut.pgm", marked[..500])
+    expect run_command("extract cut.pgm")
+      == failed(1, "cut.pgm: it has been altered since it was marked")
+    write_file("cut.pgm", photograph()[..500])
+    expect run_command("extract cut.pgm")
+      == failed(2, "cut.pgm: it has fewer pixels than its header says")
+  })
+}
+
+test "a marked picture with another value for white is still unsupported" with scenarios {
+  with_marked_picture(() => {
+    expect extract_with_header("P5 40 24 254\n")
+      == failed(2, "edited.pgm: only 8-bit pictures, with 255 as white, are supported")
+  })
+}
+
+// It's 33 by 31.
+const old_picture: [u8] = embed "../test/samples/thresholds/01-marked.pgm"
+
+test "an earlier version's picture is read as it always was, whatever its shape" with scenarios {
+  (shape, expected) = each(
+    ("33 31", CommandResult { stdout: "SF 1042, trench 4" }),
+    ("31 33", CommandResult { stdout: "SF 1042, trench 4" }),
+    ("33 30", failed(1, "edited.pgm: it has been altered since it was marked")),
+    ("33 3", failed(1, "edited.pgm: it holds no note")),
+    ("33 32", failed(2, "edited.pgm: it has fewer pixels than its header says")),
+    ("33 0", failed(2, "edited.pgm: its PGM header is damaged")),
+  )
+  with_tool(() => {
+    write_file("marked.pgm", old_picture)
+    expect extract_with_header("P5 {shape} 255\n") == expected
+  })
 }
 
 test "no file is overwritten" with scenarios {

@@ -10,6 +10,7 @@ import ./header { Header }
 import ./marking
 import ./pairs { Threshold }
 import ./reversal { Hiding }
+import ./shapes { Shape }
 import ./sweeps { Plan }
 
 // Above 32, the flags soon cost more bits than the extra carriers bring.
@@ -21,12 +22,12 @@ pub data WontFit { room: Size? }
 pub type Unreadable = no_note | damaged
 
 // Marks the pixels, and returns the threshold that it took.
-pub fn embed(edit pixels: [u8], note: [u8]) -> Threshold fails WontFit {
+pub fn embed(edit pixels: [u8], shape: Shape, note: [u8]) -> Threshold fails WontFit {
   // A note goes in if it fits at any threshold, and takes the gentlest of those.
   claim succeeds == fits_at_all(old pixels, note.size)
   claim if succeeds { is_gentlest(result, old pixels, note.size) }
 
-  claim if succeeds { is_marked(pixels, old pixels, note) }
+  claim if succeeds { is_marked(pixels, old pixels, shape, note) }
 
   // No pixel moves by more than half the threshold, rounded up, so none wraps around.
   claim if succeeds { marking.is_close(pixels, old pixels, result) }
@@ -38,9 +39,10 @@ pub fn embed(edit pixels: [u8], note: [u8]) -> Threshold fails WontFit {
 
   plan = gentlest_plan(pixels, note.size)
   fields = Header {
+    format: :with_shape,
     threshold: plan.threshold,
     note_size: note.size,
-    checksum: checksum(plan.threshold, pixels, note),
+    checksum: checksum(plan.threshold, pixels, shape, note),
   }
 
   payload = concat([header.read_low_bits(pixels), note])
@@ -50,7 +52,7 @@ pub fn embed(edit pixels: [u8], note: [u8]) -> Threshold fails WontFit {
     plan.hiding((old pixels)[header.pixel_count..], hidden, pixels[header.pixel_count..])
   header.write_low_bits(edit pixels, fields.encode())
   proof header.low_bits_read_back(pixels, fields.encode())
-  prove is_marked_by(hiding, pixels, old pixels, note)
+  prove is_marked_by(hiding, pixels, old pixels, shape, note)
   plan.threshold
 }
 
@@ -107,12 +109,26 @@ spec fn is_room(room: Size?, pixels: [u8]) -> Bool {
 }
 
 // Returns the note, and restores the original pixels. After a failure, the pixels are of no use.
-pub fn extract(edit pixels: [u8]) -> List<u8> fails Unreadable {
-  // Whatever picture and note these pixels were made from, those are what come back.
+pub fn extract(edit pixels: [u8], shape: Shape) -> List<u8> fails Unreadable {
+  // Whatever picture and note these pixels were made from, in either format, those are what come
+  // back.
   claim every original: List<u8> {
     every note: List<u8> {
-      if is_marked(old pixels, original, note) {
+      if is_marked(old pixels, original, shape, note)
+          or is_marked(old pixels, original, none, note) {
         succeeds and result == note and pixels == original
+      }
+    }
+  }
+
+  // The same pixels in other rows are always refused, with no chance that the checksum matches.
+  claim every other: Shape {
+    every original: List<u8> {
+      every note: List<u8> {
+        if is_marked(old pixels, original, other, note)
+            and other.is_rearranged_as(shape, pixels.size) {
+          fails :damaged
+        }
       }
     }
   }
@@ -121,7 +137,7 @@ pub fn extract(edit pixels: [u8]) -> List<u8> fails Unreadable {
   claim if succeeds {
     header.find(old pixels) is some(fields)
       and result.size == fields.note_size
-      and checksum_of(fields.threshold, pixels, result) == fields.checksum
+      and checksum_of(fields.threshold, pixels, fields.covered(shape), result) == fields.checksum
   }
 
   claim (fails :no_note) == (header.find(old pixels) is none)
@@ -137,39 +153,61 @@ pub fn extract(edit pixels: [u8]) -> List<u8> fails Unreadable {
   prove every hiding: Hiding {
     every original: List<u8> {
       every note: List<u8> {
-        if is_marked_by(hiding, old pixels, original, note) {
-          payload == hiding.payload and pixels == original
+        every recorded: Shape? {
+          if is_marked_by(hiding, old pixels, original, recorded, note) {
+            payload == hiding.payload and pixels == original
+          }
         }
       }
     }
   }
 
   note = payload[header.byte_count..]
-  if checksum(fields.threshold, pixels, note) != fields.checksum { fail :damaged }
+  prove every other: Shape {
+    if other.is_rearranged_as(shape, pixels.size) {
+      checksum_of(fields.threshold, pixels, other, note)
+        != checksum_of(fields.threshold, pixels, shape, note)
+    }
+  } by {
+    checksums_differ(fields.threshold, pixels, other, shape, note)
+  }
+
+  if checksum(fields.threshold, pixels, fields.covered(shape), note) != fields.checksum {
+    fail :damaged
+  }
+
   note
 }
 
 // The main promise, in terms of the code alone. It's here to be proved, and nothing calls it.
-pub fn comes_back(original: [u8], note: [u8]) -> Bool fails WontFit {
+pub fn comes_back(original: [u8], shape: Shape, note: [u8]) -> Bool fails WontFit {
   claim if succeeds { result }
 
   var pixels = copy original
-  _ = embed(edit pixels, note)
-  found = extract(edit pixels) catch _ { return false }
+  _ = embed(edit pixels, shape, note)
+  found = extract(edit pixels, shape) catch _ { return false }
   found == note and pixels == original
 }
 
-// Whether the marked pixels are the original ones, with this note in them.
-pub spec fn is_marked(marked: [u8], original: [u8], note: [u8]) -> Bool {
-  any hiding: Hiding { is_marked_by(hiding, marked, original, note) }
+// Whether the marked pixels are the original ones, with this note in them. The shape is the
+// one that was recorded, which is none if an earlier version marked them.
+pub spec fn is_marked(marked: [u8], original: [u8], shape: Shape?, note: [u8]) -> Bool {
+  any hiding: Hiding { is_marked_by(hiding, marked, original, shape, note) }
 }
 
 // The format, as it's described at the top of this file.
-spec fn is_marked_by(hiding: Hiding, marked: [u8], original: [u8], note: [u8]) -> Bool {
+spec fn is_marked_by(
+  hiding: Hiding,
+  marked: [u8],
+  original: [u8],
+  shape: Shape?,
+  note: [u8],
+) -> Bool {
   header.find(marked) is some(fields)
     and header.differ_only_in_low_bits(marked, original)
     and fields.note_size == note.size
-    and fields.checksum == checksum_of(fields.threshold, original, note)
+    and (fields.format is :without_shape) == (shape is none)
+    and fields.checksum == checksum_of(fields.threshold, original, shape, note)
     and hiding.led_to(marked[header.pixel_count..], fields.threshold, header.byte_count + note.size)
     and hiding.original == original[header.pixel_count..]
     and header.has_low_bits(original, hiding.payload[..header.byte_count])
@@ -177,8 +215,8 @@ spec fn is_marked_by(hiding: Hiding, marked: [u8], original: [u8], note: [u8]) -
 }
 
 // A flat picture reads the same at several thresholds, so an edit there shows only in the checksum.
-fn checksum(threshold: u8, pixels: [u8], note: [u8]) -> u32 {
-  claim result == checksum_of(threshold, pixels, note)
+fn checksum(threshold: u8, pixels: [u8], shape: Shape?, note: [u8]) -> u32 {
+  claim result == checksum_of(threshold, pixels, shape, note)
 
   // A CRC that's continued over three pieces is the CRC of the whole.
   proof {
@@ -186,10 +224,18 @@ fn checksum(threshold: u8, pixels: [u8], note: [u8]) -> u32 {
     crc.crc32_of_concatenation(0, [threshold] + pixels, note)
   }
 
-  crc.crc32(crc.crc32(crc.crc32(0, [threshold]), pixels), note)
+  sum = crc.crc32(crc.crc32(crc.crc32(0, [threshold]), pixels), note)
+  if shape is some(covered) { sum ^ covered.code() } else { sum }
 }
 
-spec fn checksum_of(threshold: u8, pixels: [u8], note: [u8]) -> u32 {
+spec fn checksum_of(threshold: u8, pixels: [u8], shape: Shape?, note: [u8]) -> u32 {
   opaque
-  crc.crc32_of(0, [threshold] + pixels + note)
+  crc.crc32_of(0, [threshold] + pixels + note) ^ (shape?.code() else 0)
+}
+
+proof fn checksums_differ(threshold: u8, pixels: [u8], a: Shape, b: Shape, note: [u8]) {
+  require 0 < pixels.size <= Size.max_items(), a.is_rearranged_as(b, pixels.size)
+  claim checksum_of(threshold, pixels, a, note) != checksum_of(threshold, pixels, b, note)
+
+  shapes.codes_differ(a, b, pixels.size)
 }

@@ -2,11 +2,13 @@ import ./pgm
 import ./plain
 import ./samples { Scene, noise }
 
+fn row(pixels: [u8]) -> Shape { Shape { width: pixels.size, height: 1 } }
+
 // Returns the threshold that was used, or none if the note was refused.
 fn check_embedding(original: [u8], note: [u8]) -> Int? {
   expected = plain.gentlest_threshold(original, note.size)
   var pixels = copy original
-  threshold = embed(edit pixels, note) catch _ {
+  threshold = embed(edit pixels, row(pixels), note) catch _ {
     expect expected is none
     return none
   }
@@ -16,14 +18,17 @@ fn check_embedding(original: [u8], note: [u8]) -> Int? {
     expect (Int(pixel) - original[at]).abs() <= (Int(threshold) + 1) / 2
   }
 
-  expect extract(edit pixels) == note
+  expect extract(edit pixels, row(pixels)) == note
   expect pixels == original
   Int(threshold)
 }
 
 fn room_in(original: [u8]) -> Size? {
   var pixels = copy original
-  _ = embed(edit pixels, List.filled(pixels.size, u8(0))) catch refusal { return refusal.room }
+  _ = embed(edit pixels, row(pixels), List.filled(pixels.size, u8(0))) catch refusal {
+    return refusal.room
+  }
+
   panic("no picture holds a byte in each pixel")
 }
 
@@ -83,22 +88,22 @@ test "a blown-out sky costs no room" {
 test "a marked picture can be marked again, and the last note comes off first" {
   original = List.filled(2000, u8(90))
   var pixels = copy original
-  _ = embed(edit pixels, "first")
-  _ = embed(edit pixels, "second")
-  expect extract(edit pixels) == "second".bytes
-  expect extract(edit pixels) == "first".bytes
+  _ = embed(edit pixels, row(pixels), "first")
+  _ = embed(edit pixels, row(pixels), "second")
+  expect extract(edit pixels, row(pixels)) == "second".bytes
+  expect extract(edit pixels, row(pixels)) == "first".bytes
   expect pixels == original
 }
 
 test "an unmarked picture has no note" (scene: Scene) {
   var pixels = scene.pixels()
-  expect extract(edit pixels) fails :no_note
+  expect extract(edit pixels, row(pixels)) fails :no_note
 }
 
 test "an edit to any pixel is refused, unless it only hits the padding after the note" {
   original = List.filled_by(601, at => u8(100 + (at / 2) % 7))
   var marked = copy original
-  _ = embed(edit marked, "SF 1042")
+  _ = embed(edit marked, row(marked), "SF 1042")
   flip = u8(each(1, 2, 128))
   for at in 0..marked.size {
     var pixels = copy marked
@@ -107,10 +112,10 @@ test "an edit to any pixel is refused, unless it only hits the padding after the
     // The payload fills 184 of the 192 pairs in 6 blocks. Raising a left pixel in one of the other
     // 8 just sets a spare bit.
     if 128 + 2 * 184 <= at < 128 + 6 * 64 and at % 2 == 0 and pixels[at] == marked[at] + 1 {
-      expect extract(edit pixels) == "SF 1042".bytes
+      expect extract(edit pixels, row(pixels)) == "SF 1042".bytes
       expect pixels == original
     } else {
-      expect extract(edit pixels) fails _
+      expect extract(edit pixels, row(pixels)) fails _
     }
   }
 }
@@ -118,7 +123,31 @@ test "an edit to any pixel is refused, unless it only hits the padding after the
 test "a forged header is refused, whatever it says" (scene: Scene, fields: Header) {
   var pixels = List.filled(128, u8(90)) + scene.pixels()
   header.write_low_bits(edit pixels, fields.encode())
-  expect extract(edit pixels) fails :damaged
+  expect extract(edit pixels, row(pixels)) fails :damaged
+}
+
+type Side = Int where 20 <= it <= 60
+
+test "a picture is only read in the shape that it was marked in" (width: Side, height: Side) {
+  shape = Shape { width, height }
+  var marked = List.filled(width * height, u8(90))
+  _ = embed(edit marked, shape, "x")
+  for tried in [shape, Shape { width: height, height: width }, row(marked)] {
+    var pixels = copy marked
+    if tried == shape {
+      expect extract(edit pixels, tried) == "x".bytes
+    } else {
+      expect extract(edit pixels, tried) fails :damaged
+    }
+  }
+}
+
+test "changing the signature to the old one doesn't turn off the check" {
+  var pixels = List.filled(600, u8(90))
+  _ = embed(edit pixels, row(pixels), "x")
+  fields = header.find(pixels) else panic("it was just marked")
+  header.write_low_bits(edit pixels, Header { ..fields, format: :without_shape }.encode())
+  expect extract(edit pixels, row(pixels)) fails :damaged
 }
 
 // The first version of the program marked these, one at each threshold. Each has every kind of
@@ -131,14 +160,23 @@ fn old_pixels(wanted: Str) -> List<u8> {
   file[raster.start..raster.end]
 }
 
-test "old pictures stay readable at every threshold, and new ones are marked the same way" {
-  threshold = each(1, 2, 3, 4, 6, 8, 12, 16, 24, 32)
-  original = old_pixels("{threshold.zero_pad(2)}.pgm")
-  marked = old_pixels("{threshold.zero_pad(2)}-marked.pgm")
+test "old pictures stay readable at every threshold, in any shape" (shape: Shape) {
+  name = each(1, 2, 3, 4, 6, 8, 12, 16, 24, 32).zero_pad(2)
+  var pixels = old_pixels("{name}-marked.pgm")
+  expect extract(edit pixels, shape) == "SF 1042, trench 4".bytes
+  expect pixels == old_pixels("{name}.pgm")
+}
 
-  var pixels = copy marked
-  expect extract(edit pixels) == "SF 1042, trench 4".bytes
-  expect pixels == original
-  expect embed(edit pixels, "SF 1042, trench 4") == threshold
-  expect pixels == marked
+test "new pictures are marked as the old ones were, but for the signature and the shape's code" {
+  threshold = each(1, 2, 3, 4, 6, 8, 12, 16, 24, 32)
+  (width, height, code) = each((33, 31, 63), (31, 33, 62))
+  var expected = old_pixels("{threshold.zero_pad(2)}-marked.pgm")
+  var bytes = header.read_low_bits(expected)
+  bytes[2] = '2'
+  bytes[12] ^= u8(code)
+  header.write_low_bits(edit expected, bytes)
+
+  var pixels = old_pixels("{threshold.zero_pad(2)}.pgm")
+  expect embed(edit pixels, Shape { width, height }, "SF 1042, trench 4") == threshold
+  expect pixels == expected
 }

@@ -2,8 +2,10 @@
 // one whitespace byte and the pixels. A comment runs from # to the end of its line.
 must not panic
 
-// Where the pixels are. The bytes around them are kept as they are.
-pub data Raster { start: Size, end: Size }
+import ./shapes { Shape }
+
+// Where the pixels are, and how they form rows. The bytes around them are kept as they are.
+pub data Raster { start: Size, end: Size, shape: Shape }
 
 // Whether two files have the same bytes around these pixels.
 pub spec fn Raster.is_all_that_differs(self, a: [u8], b: [u8]) -> Bool {
@@ -25,29 +27,47 @@ const digits = ascii_set("0123456789")
 
 pub fn find_raster(file: [u8]) -> Raster fails Problem {
   claim if succeeds { result.start < result.end <= file.size }
+  claim if succeeds { result.shape.has_area(result.end - result.start) }
 
-  if not file.starts_with("P5") { fail :not_pgm }
-  (width, after_width) = read_number(file, after_separator(file, 2))
-  (height, after_height) = read_number(file, after_width)
-  (white, start) = read_number(file, after_height)
+  head = read_head(file)
+  (some(width), some(height), some(white)) =
+    (head.width, head.height, head.white) else fail :bad_header
+  start = head.size
   if width == 0 or height == 0 { fail :bad_header }
   if white != 255 { fail :not_8_bit }
 
   count = width.checked_mul(height) else fail :truncated
   if count > file.size - start { fail :truncated }
-  Raster { start, end: start + count }
+  Raster { start, end: start + count, shape: Shape { width, height } }
+}
+
+// Returns where the pixels of an 8-bit picture start, even if its width or height is impossible.
+pub fn find_start(file: [u8]) -> Size? {
+  head = read_head(file) catch _ { return none }
+  if head.white == 255 { head.size } else { none }
+}
+
+// The header's numbers, each none if it's too large, and its size in bytes.
+data Head { width: Size?, height: Size?, white: Size?, size: Size }
+
+fn read_head(file: [u8]) -> Head fails Problem {
+  if not file.starts_with("P5") { fail :not_pgm }
+  (width, after_width) = read_number(file, after_separator(file, 2))
+  (height, after_height) = read_number(file, after_width)
+  (white, size) = read_number(file, after_height)
+  Head { width, height, white, size }
 }
 
 // Returns the next number, and the position after the one separator that ends it.
-fn read_number(file: [u8], from: Size) -> (Size, Size) fails Problem {
+fn read_number(file: [u8], from: Size) -> (Size?, Size) fails Problem {
   require from <= file.size
   claim if succeeds { result.1 <= file.size }
 
   var start = from
   while start < file.size and not digits.has(file[start]) { start = after_separator(file, start) }
   end = file.skip(start, digits)
-  number = file[start..end].parse_digits(10) else fail :bad_header
-  (Size.of(number) else fail :bad_header, after_separator(file, end))
+  number = if file[start..end].parse_digits(10) is some(parsed) { Size.of(parsed) } else { none }
+  (number, after_separator(file, end))
 }
 
 // A separator is a whitespace byte, or a comment with the byte that ends its line.

@@ -56,6 +56,10 @@ test "where the pixels are depends only on the header" (
   head = "P5{a.spelling}{width}{b.spelling}{height}{c.spelling}255{d.spelling}"
   for first in 0..256 {
     file = concat([head, [u8(first); 3], rest])
-    expect find_raster(file) == Raster { start: head.size, end: head.size + width * height }
+    expect find_raster(file) == Raster {
+      start: head.size,
+      end: head.size + width * height,
+      shape: Shape { width, height },
+    }
   }
 }

@@ -55,8 +55,13 @@ samples=$(dirname "$0")/samples
 expect_exit 0 "$PROGRAM" extract "$samples/sherd-marked.pgm" --restore sherd.pgm
 cmp "$samples/sherd.txt" out
 cmp "$samples/sherd.pgm" sherd.pgm
+
+# This is the same in today's format, with its signature and checksum worked out separately too.
+expect_exit 0 "$PROGRAM" extract "$samples/sherd-marked-pn2.pgm" --restore sherd-pn2.pgm
+cmp "$samples/sherd.txt" out
+cmp "$samples/sherd.pgm" sherd-pn2.pgm
 expect_exit 0 "$PROGRAM" embed sherd.pgm sherd-marked.pgm --note-file "$samples/sherd.txt"
-cmp "$samples/sherd-marked.pgm" sherd-marked.pgm
+cmp "$samples/sherd-marked-pn2.pgm" sherd-marked.pgm
 
 # A picture's shape is part of the evidence, so the same pixels in other rows are an edit.
 expect_exit 0 "$PROGRAM" embed "$samples/sherd.pgm" upright.pgm --note 'SF 1042'
