@@ -34,6 +34,21 @@ test "the marked picture alone gives back the note and the very same file" with 
   })
 }
 
+test "a note comes back when marking turns the first pixels into a space and a line feed"
+    with scenarios {
+  head = "P5\n40 24\n255\n"
+  corner = concat([head, [33, 11], List.filled(958, u8(90))])
+  with_tool(() => {
+    write_file("corner.pgm", corner)
+    expect run_command("embed corner.pgm marked.pgm --note 'SF 9'")
+      == CommandResult { stdout: "embedded 4 bytes at threshold 1\n" }
+    marked = read_file_bytes("marked.pgm") else panic("it was just written")
+    expect marked.starts_with("{head} \n")
+    expect run_command("extract marked.pgm --restore back.pgm") == CommandResult { stdout: "SF 9" }
+    expect read_file_bytes("back.pgm") == corner
+  })
+}
+
 test "a note can come from a file, and can be empty" with scenarios {
   note = each("", "tesséra\r\n\0")
   with_tool(() => {

@@ -63,3 +63,13 @@ test "where the pixels are depends only on the header" (
     }
   }
 }
+
+test "no two first pixels can move the pixels or change their shape" {
+  head = each("P5\n2 2\n255\n", "P5 2 2 255\r", "P5 2 2 255# white\n")
+  expected = Raster { start: head.size, end: head.size + 4, shape: Shape { width: 2, height: 2 } }
+  for first in 0..256 {
+    for second in 0..256 {
+      expect find_raster(concat([head, [u8(first), u8(second)], "cdef"])) == expected
+    }
+  }
+}
