@@ -10,7 +10,8 @@
   the note and the original pixels, and if it doesn't match, neither is given out.
 
 ## Rules that must always hold
-1. From the marked picture alone, I get back my exact note and every original pixel.
+1. From the marked picture alone, I get back my exact note and every original pixel, whatever its
+   first pixels are.
 2. No pixel wraps around: a bright one never turns dark, nor a dark one bright.
 3. My picture is marked with the gentlest tried threshold that fits the note and its bookkeeping.
 4. A note that won't fit is refused, and nothing is written.

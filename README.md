@@ -73,19 +73,20 @@ These are about files, and their claims are in src/main.stet and src/pgm.stet.
 - The shape that's recorded or checked is the one that the PGM reader found.
 - A command that succeeds has saved the file that was asked for. `extract` has then printed the note
   once, and nothing else, on standard output.
-- No file can make the PGM reader crash, or point it past the file's end.
+- The pixels' values never decide where the PGM reader finds them, what width and height it gives,
+  or whether it accepts the file. So a marked file is read in the same place and shape as its source.
+- No file can make the PGM reader crash or hang, or point it past the file's end.
 
-The claims' words are defined in src/streams.stet, src/counting.stet and src/marking.stet, and
-src/reversal.stet says why marking can be undone. None of those is part of the built program. The
-proofs trust Stet's compiler and standard library.
+The claims' words are defined in src/streams.stet, src/counting.stet, src/marking.stet and
+src/separators.stet, and src/reversal.stet says why marking can be undone. None of those is part of
+the built program. The proofs trust Stet's compiler and standard library.
 
 ## What's only tested or checked
 
-- That the PGM reader finds the right pixels, and finds them in the same place after marking, is
-  only tested. So the round trip is proved for pixels, and tested for whole files, up to 100
-  megapixels.
-- So is the rest of the command: reading its options and passing them to `embed` or `extract`, its
-  messages and its exit codes.
+- That the PGM reader takes a header to mean what the PGM format says is only tested. So is a run
+  of both commands on whole files, up to 100 megapixels.
+- So is the rest of the command: reading its options, refusing repeated ones and passing them to
+  `embed` or `extract`, its messages and its exit codes.
 - The claims about room take the list of thresholds from the code. It's tested against a plain
   version.
 - That old pictures stay readable is tested, since the proofs only compare this version with

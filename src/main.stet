@@ -55,17 +55,24 @@ fn embed(picture: cli.File, marked: cli.File, options: Embed) {
       )
   }
 
+  // Whatever marking did to the pixels, they'll be found in the same place and shape.
+  claim before io.save_new(_, saved) {
+    last read(picture) returned file and pgm.find_raster(saved) == pgm.find_raster(file)
+  }
+
   // It goes under the name that was given, and a run that succeeds has saved it.
   claim before io.save_new(path, _) { path == marked.path() }
   claim if succeeds { io.save_new returned _ }
 
   note = read_note(options)
   var file = read(picture)
+  spec original = file
   raster = find_raster(picture, file)
   threshold = notes.embed(edit file[raster.start..raster.end], raster.shape, note) catch refusal {
     fail Failure.refused("the note won't fit: {describe_room(note.size, refusal.room)}")
   }
 
+  proof pgm.pixels_decide_nothing(original, file)
   save(marked, file)
   print("embedded {note.size.with_noun("byte", "bytes")} at threshold {threshold}\n")
 }

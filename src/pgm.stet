@@ -2,6 +2,7 @@
 // one whitespace byte and the pixels. A comment runs from # to the end of its line.
 must not panic
 
+import ./separators { after_one, agree, next_digit }
 import ./shapes { Shape }
 
 // Where the pixels are, and how they form rows. The bytes around them are kept as they are.
@@ -28,6 +29,7 @@ const digits = ascii_set("0123456789")
 pub fn find_raster(file: [u8]) -> Raster fails Problem {
   claim if succeeds { result.start < result.end <= file.size }
   claim if succeeds { result.shape.has_area(result.end - result.start) }
+  claim terminates
 
   head = read_head(file)
   (some(width), some(height), some(white)) =
@@ -61,18 +63,35 @@ fn read_head(file: [u8]) -> Head fails Problem {
 // Returns the next number, and the position after the one separator that ends it.
 fn read_number(file: [u8], from: Size) -> (Size?, Size) fails Problem {
   require from <= file.size
-  claim if succeeds { result.1 <= file.size }
+  claim if succeeds { from < result.1 <= file.size }
+
+  // These say which bytes the answer depends on, for `number_stays`.
+  claim succeeds
+    == (next_digit(file, from) is some(first)
+      and after_one(file, file.skip(first, digits)) is not none)
+  claim if succeeds {
+    next_digit(file, from) is some(first)
+      and after_one(file, file.skip(first, digits)) == result.1
+      and result.0 == to_size(file[first..file.skip(first, digits)])
+  }
 
   var start = from
-  while start < file.size and not digits.has(file[start]) { start = after_separator(file, start) }
+  while start < file.size and not digits.has(file[start]) {
+    invariant next_digit(file, start) == next_digit(file, from)
+
+    start = after_separator(file, start)
+  }
+
   end = file.skip(start, digits)
-  number = if file[start..end].parse_digits(10) is some(parsed) { Size.of(parsed) } else { none }
-  (number, after_separator(file, end))
+  (to_size(file[start..end]), after_separator(file, end))
 }
+
+fn to_size(number: [u8]) -> Size? { Size.of(try number.parse_digits(10)) }
 
 // A separator is a whitespace byte, or a comment with the byte that ends its line.
 fn after_separator(file: [u8], at: Size) -> Size fails Problem {
   claim if succeeds { at < result <= file.size }
+  claim if succeeds { after_one(file, at) == result } else { after_one(file, at) is none }
 
   var last = at
   if file.get(at) == '#' {
@@ -81,4 +100,43 @@ fn after_separator(file: [u8], at: Size) -> Size fails Problem {
 
   if last >= file.size or not whitespace.has(file[last]) { fail :bad_header }
   last + 1
+}
+
+// Marking changes the pixels, and extraction has to find them in the same place and shape.
+pub proof fn pixels_decide_nothing(file: [u8], changed: [u8]) {
+  claim if find_raster(file) returns raster {
+    if raster.is_all_that_differs(changed, file) { find_raster(changed) == raster }
+  }
+
+  if find_raster(file) returns raster {
+    if raster.is_all_that_differs(changed, file) { head_stays(file, changed, raster.start) }
+  }
+}
+
+proof fn head_stays(a: [u8], b: [u8], size: Int) {
+  require agree(a, b, size)
+  claim if read_head(a) returns head {
+    if head.size <= size { read_head(b) == head }
+  }
+
+  separators.separator_stays(a, b, size, 2)
+  prove every from in 0..=size {
+    if read_number(a, from) returns number {
+      if number.1 <= size { read_number(b, from) == number }
+    }
+  } by {
+    number_stays(a, b, size, from)
+  }
+}
+
+proof fn number_stays(a: [u8], b: [u8], size: Int, from: Size) {
+  require agree(a, b, size), from <= size
+  claim if read_number(a, from) returns number {
+    if number.1 <= size { read_number(b, from) == number }
+  }
+
+  separators.digit_stays(a, b, size, from)
+  if next_digit(a, from) is some(first) {
+    separators.separator_stays(a, b, size, a.skip(first, digits))
+  }
 }
