@@ -48,6 +48,7 @@ pub proof fn digit_stays(a: [u8], b: [u8], size: Int, at: Int) {
   decreases a.size - at
   claim if next_digit(a, at) is some(digit) and digit < size { next_digit(b, at) == digit }
 
+  // The first separator ends in the same place, and the rest follow by induction.
   separator_stays(a, b, size, at)
   if after_one(a, at) is some(next) { digit_stays(a, b, size, next) }
 }
