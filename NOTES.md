@@ -1,13 +1,7 @@
 # Notes
 
 ## Open questions
-- **Should a copy be as private as its source?** For now a marked or restored picture gets the
-  permissions of any new file, so others may be able to read the copy of a private photograph.
-- **Which file format?** SPEC.md says only "uncompressed" and "grayscale". The command takes 8-bit
-  binary PGM (P5, with 255 as white) and refuses anything else, so TIFF files have to be converted,
-  and 16-bit pictures can't be marked.
-- **Should the note of an edited picture still be readable?** For now it isn't. One checksum covers
-  the note and the original pixels, and if it doesn't match, neither is given out.
+None.
 
 ## Rules that must always hold
 1. From the marked picture alone, I get back my exact note and every original pixel, whatever its

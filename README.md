@@ -16,8 +16,10 @@ Build it with `stet build`, which writes tmp/main. Then:
   those bytes, with no newline added. Without `--restore`, it only prints the note.
 - An option that's given twice is refused, even with the same value. Put two finds in one note.
 - It never overwrites a file, so each output needs a new name.
-- Cropping, retouching, lossy compression or a new width or height destroys a note. It isn't
-  encrypted or signed.
+- A marked or restored picture is made to be passed on, so it gets the permissions of any new file,
+  even if its source was private.
+- Cropping, retouching, lossy compression or a new width or height destroys a note. An edited picture
+  gives no note, since its find number would mislead. A note isn't encrypted or signed.
 - Pictures that an earlier version marked are still read, but **their shape can't be checked**: with
   the width and height swapped, one still gives its note, and an "original" with scrambled rows. To
   protect one, restore it, look at it, and mark it again. Earlier versions can't read new marks.

@@ -71,5 +71,12 @@ expect_text err 'it has been altered since it was marked'
 test ! -s out
 test ! -e scrambled.pgm
 
+# A copy is made to be passed on, so it doesn't take its source's permissions.
+umask 022
+chmod 600 sherd.pgm upright.pgm
+expect_exit 0 "$PROGRAM" embed sherd.pgm shared-marked.pgm --note x
+expect_exit 0 "$PROGRAM" extract upright.pgm --restore shared-original.pgm
+test "$(ls -l shared-marked.pgm shared-original.pgm | grep -c '^-rw-r--r--')" = 2
+
 expect_exit 0 "$PROGRAM" --help
 expect_text out usage
