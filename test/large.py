@@ -50,8 +50,14 @@ def check_round_trip(note):
     print(embed(0, note).stdout.decode(), end="")
     assert run(0, "extract marked.pgm --restore back.pgm").stdout == note
     assert read("back.pgm") == original
-    os.remove("marked.pgm")
     os.remove("back.pgm")
+
+    turned = b"P5\n%d %d\n255\n" % (HEIGHT, WIDTH)
+    write("marked.pgm", turned + read("marked.pgm")[len(turned) :])
+    refused = run(1, "extract marked.pgm --restore back.pgm")
+    assert b"it has been altered" in refused.stderr and not refused.stdout
+    assert not os.path.exists("back.pgm")
+    os.remove("marked.pgm")
 
 
 original = picture()
