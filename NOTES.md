@@ -25,7 +25,8 @@ None.
 - The PGM header, its comments and any bytes after the pixels are copied unchanged. Of those, the
   checksum covers only the width and height, so a note survives new spacing or comments.
 - A marked file that's cut short is reported as altered (exit 1), since it looks just like one whose
-  height was raised. If it's unmarked, marked PN1, or cut within 128 pixels, it's bad input (exit 2).
+  height was raised. One that's unmarked, marked PN1 or left with under 128 pixels is bad input
+  (exit 2), and so is any file whose width or height isn't written as digits.
 - A picture is saved before anything is printed. If only the printing fails, the exit code is 3, and
   the saved picture stays.
 - A run that's killed while it saves NAME may leave a hidden file, `.NAME.….saving~`, beside it. The

@@ -18,8 +18,8 @@ Build it with `stet build`, which writes tmp/main. Then:
 - It never overwrites a file, so each output needs a new name.
 - A marked or restored picture is made to be passed on, so it gets the permissions of any new file,
   even if its source was private.
-- Cropping, retouching, lossy compression or a new width or height destroys a note. An edited picture
-  gives no note, since its find number would mislead. A note isn't encrypted or signed.
+- Cropping, retouching, lossy compression or a new width or height destroys a note. An edited
+  picture gives no note, since its find number would mislead. A note isn't encrypted or signed.
 - Pictures that an earlier version marked are still read, but **their shape can't be checked**: with
   the width and height swapped, one still gives its note, and an "original" with scrambled rows. To
   protect one, restore it, look at it, and mark it again. Earlier versions can't read new marks.
@@ -76,7 +76,7 @@ These are about files, and their claims are in src/main.stet and src/pgm.stet.
 - A command that succeeds has saved the file that was asked for. `extract` has then printed the note
   once, and nothing else, on standard output.
 - The pixels' values never decide where the PGM reader finds them, what width and height it gives,
-  or whether it accepts the file. So a marked file is read in the same place and shape as its source.
+  or whether it accepts the file. So a marked file is read in the same place and shape.
 - No file can make the PGM reader crash or hang, or point it past the file's end.
 
 The claims' words are defined in src/streams.stet, src/counting.stet, src/marking.stet and

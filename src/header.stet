@@ -7,8 +7,7 @@
 //   4 bytes  the checksum, little-endian
 //
 // The checksum is the CRC-32 of the threshold, the original pixels and the note, XORed with the
-// code of the picture's shape (see shapes.stet). Earlier versions wrote "PN1", and left the shape
-// out.
+// code of the picture's shape (see shapes.stet). Earlier versions wrote "PN1", and no such code.
 import ./pairs { Threshold }
 import ./shapes { Shape }
 import ./streams { bit_at }
