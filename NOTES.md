@@ -1,19 +1,24 @@
 # Notes
 
 ## Open questions
-None.
+- Should a TIFF with FillOrder 2 be taken? The ticket doesn't check other tags, but this one tells
+  viewers to reverse the bits of each byte, so a marked lowest bit would show as a jump of half the
+  range. For now rule 2 wins, and such a file is refused (exit 2).
 
 ## Rules that must always hold
 1. From the marked picture alone, I get back my exact note and every original pixel, whatever its
-   first pixels are.
-2. No pixel wraps around: a bright one never turns dark, nor a dark one bright.
-3. My picture is marked with the gentlest tried threshold that fits the note and its bookkeeping.
+   first pixels are, at either depth, and however the file lays them out.
+2. No pixel of 8 or 16 bits wraps around: a bright one never turns dark, nor a dark one bright.
+3. My picture is marked with the gentlest tried threshold that fits the note and its bookkeeping,
+   at either depth.
 4. A note that won't fit is refused, and nothing is written.
 5. I'm never handed a wrong note or a wrong "original" from an unmarked or edited picture, nor any
    note or "original" from one whose width or height has changed. Only a picture that an earlier
    version marked (signature PN1) can't have its shape checked.
 6. No file of mine is ever overwritten or left half written.
 7. Every picture that an earlier version marked still gives back its exact note and original.
+8. A marked TIFF differs from mine only in its first picture's pixels, and restoring it gives back
+   my file byte for byte.
 
 ## Other rules
 - A new format needs a new signature.
@@ -21,10 +26,10 @@ None.
   picture of 384 pixels.
 - The pixels start one whitespace byte after the header's 255, or after a comment that touches it.
   So with CR LF there, the LF counts as the first pixel, and the last byte is left after the pixels.
-- Pixels are paired in the file's order, so in a picture of odd width, some pairs span two rows.
+- Pixels are paired row after row, so in a picture of odd width, some pairs span two rows or strips.
 - The PGM header, its comments and any bytes after the pixels are copied unchanged. Of those, the
   checksum covers only the width and height, so a note survives new spacing or comments.
-- A marked file that's cut short is reported as altered (exit 1), since it looks just like one whose
+- A marked PGM that's cut short is reported as altered (exit 1), since it looks just like one whose
   height was raised. One that's unmarked, marked PN1 or left with under 128 pixels is bad input
   (exit 2), and so is any file whose width or height isn't written as digits.
 - A picture is saved before anything is printed. If only the printing fails, the exit code is 3, and
@@ -35,3 +40,14 @@ None.
   as it was before that one.
 - An edit that only changes the spare bits after a note goes unreported, since the note and the
   original still come back exactly.
+- A TIFF's needed tags are those for its width, height, bits, compression, which end is black,
+  samples, sample format, fill order, strip offsets, strip sizes and rows to a strip. Each may be a
+  BYTE, a SHORT or a LONG. Any other type or number of values is damage, as are 0 rows to a strip.
+- Any other tag may be repeated, out of order, of an unknown type, or point past the file's end. So
+  may a strip's size, as long as its rows are in the file.
+- Only a TIFF's first directory is read. A further page that reuses the first one's strips shows the
+  marked pixels too, until the file is restored.
+- A TIFF that's unsupported in several ways has them all named. Gray with an alpha channel counts as
+  "color", and signed or floating-point samples as "bits".
+- A TIFF whose new width or height scrambles the first 128 pixels, or leaves fewer, is reported as
+  holding no note, and not as altered. Both are exit 1.
