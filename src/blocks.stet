@@ -11,7 +11,7 @@ pub type Block { left: [u8; lanes], right: [u8; lanes] }
 pub fn block_count(pixels: [u8]) -> Size { (pixels.size / 2).ceil_div(lanes) }
 
 // The pair with this number. Those past the end are black.
-pub spec fn pair_at(pixels: [u8], at: Int) -> Pair {
+pub spec fn pair_at(pixels: [u8], at: Int) -> Pair<u8> {
   if at < 0 or at >= pixels.size / 2 { return Pair { left: 0, right: 0 } }
   Pair { left: pixels[2 * at], right: pixels[2 * at + 1] }
 }
@@ -21,7 +21,7 @@ pub spec fn differ_only_in_pairs(a: [u8], b: [u8]) -> Bool {
   a.size == b.size and (a.size % 2 == 0 or a[a.size - 1] == b[a.size - 1])
 }
 
-pub spec fn Block.pair(self, lane: Int) -> Pair {
+pub spec fn Block.pair(self, lane: Int) -> Pair<u8> {
   require 0 <= lane < lanes
 
   Pair { left: @left[lane], right: @right[lane] }
@@ -57,14 +57,14 @@ pub inline fn Block.store(self, edit pixels: [u8], index: Size) {
 }
 
 // Returns a mask with a 1 for each pair that passes the test.
-pub inline fn Block.mask(self, test: fn(Pair) -> Bool) -> u32 {
+pub inline fn Block.mask(self, test: fn(Pair<u8>) -> Bool) -> u32 {
   claim every k in 0..lanes { has_bit32(result, k) == test(@pair(k)) }
 
   masks.bitmask_x32(k => test(Pair { left: @left[k], right: @right[k] }))
 }
 
 // Changes every pair. `change` also gets that pair's bit of `bits`.
-pub inline fn Block.map(self, bits: u32, change: fn(Pair, Bool) -> Pair) -> Block {
+pub inline fn Block.map(self, bits: u32, change: fn(Pair<u8>, Bool) -> Pair<u8>) -> Block {
   claim every k in 0..lanes { result.pair(k) == change(@pair(k), has_bit32(bits, k)) }
 
   var left = [u8(0); lanes], right = [u8(0); lanes]

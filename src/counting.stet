@@ -37,7 +37,7 @@ pub spec fn marked_spare_bits(marked: [u8], threshold: Threshold, blocks: Int) -
 // The tests of pairs.stet, by name, so that one definition or lemma serves them all.
 pub spec type Test = can_carry | needs_flag | is_stuck | is_carrier | has_flag | bit
 
-pub spec fn passes(pair: Pair, threshold: Threshold, test: Test) -> Bool {
+pub spec fn passes(pair: Pair<u8>, threshold: Threshold, test: Test) -> Bool {
   opaque
   match test {
     :can_carry => pair.can_carry(threshold)

@@ -20,7 +20,7 @@ pub spec fn is_marking(
   }
 }
 
-pub spec fn marked_pair(original: [u8], threshold: Threshold, stream: [u8], at: Int) -> Pair {
+pub spec fn marked_pair(original: [u8], threshold: Threshold, stream: [u8], at: Int) -> Pair<u8> {
   opaque
   pair_at(original, at).marked(threshold, dealt_bit(original, threshold, :can_carry, stream, at))
 }
@@ -39,7 +39,7 @@ pub spec fn is_restoring(
   }
 }
 
-pub spec fn restored_pair(marked: [u8], threshold: Threshold, flags: [u8], at: Int) -> Pair {
+pub spec fn restored_pair(marked: [u8], threshold: Threshold, flags: [u8], at: Int) -> Pair<u8> {
   opaque
   pair_at(marked, at).restored(threshold, dealt_bit(marked, threshold, :has_flag, flags, at))
 }

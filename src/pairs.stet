@@ -12,14 +12,16 @@
 // has a flag, which says which it is, and the flags travel with the note. Unusable pairs need none,
 // because their mean gives them away. That's why a blown-out sky or a black border costs no room.
 //
-// The code uses only bytes and choices between values, so that a vector can do 32 pairs at once.
-// Its wrapping operators save the vector code from overflow checks, and the claims show that no
-// pixel really wraps.
+// The code uses only numbers of a pixel's width and choices between values, so that vectors can do
+// 32 pairs at once. Its wrapping arithmetic saves the vector code from overflow checks, and the
+// claims show that no pixel really wraps.
 must not panic
+
+import ./depths { Pixel }
 
 pub type Threshold = u8 where 1 <= it <= 32
 
-pub data Pair { left: u8, right: u8 }
+pub data Pair<P: Pixel> { left: P, right: P }
 
 // Before marking
 
@@ -28,25 +30,28 @@ pub inline fn Pair.can_carry(self, threshold: Threshold) -> Bool {
 }
 
 pub inline fn Pair.needs_flag(self, threshold: Threshold) -> Bool {
-  @is_usable(threshold) & (@headroom() < 2 *% threshold)
+  @is_usable(threshold) & (@headroom() < P.from_byte(2 *% threshold))
 }
 
 // The value of the pair's flag.
-pub inline fn Pair.is_stuck(self, threshold: Threshold) -> Bool { @headroom() < threshold }
+pub inline fn Pair.is_stuck(self, threshold: Threshold) -> Bool {
+  @headroom() < P.from_byte(threshold)
+}
 
 // Only a pair that can carry a bit looks at `bit`.
-pub inline fn Pair.marked(self, threshold: Threshold, bit: Bool) -> Pair {
+pub inline fn Pair.marked(self, threshold: Threshold, bit: Bool) -> Pair<P> {
   // A small difference is doubled, and takes the bit.
   claim if @can_carry(threshold) { difference(result) == 2 * difference(self) + Int(bit) }
-  claim (result.left + result.right) / 2 == (@left + @right) / 2
+  claim midpoint(result) == midpoint(self)
 
   // No pixel moves by more than half the threshold, rounded up, so none can have wrapped around.
-  claim (Int(result.left) - @left).abs() <= (threshold + 1) / 2
-  claim (Int(result.right) - @right).abs() <= (threshold + 1) / 2
+  claim (result.left.level() - @left.level()).abs() <= (threshold + 1) / 2
+  claim (result.right.level() - @right.level()).abs() <= (threshold + 1) / 2
 
   gap = @gap()
-  doubled = if @left < @right { gap +% gap -% u8(bit) } else { gap +% gap +% u8(bit) }
-  widened = if @is_within(threshold) { doubled } else { gap +% threshold }
+  (twice, carried) = (gap.plus(gap), P.from_byte(u8(bit)))
+  doubled = if @left < @right { twice.minus(carried) } else { twice.plus(carried) }
+  widened = if @is_within(threshold) { doubled } else { gap.plus(P.from_byte(threshold)) }
   @with_gap(if @is_usable(threshold) & (not @is_stuck(threshold)) { widened } else { gap })
 }
 
@@ -57,22 +62,22 @@ pub inline fn Pair.is_carrier(self, threshold: Threshold) -> Bool {
 }
 
 pub inline fn Pair.has_flag(self, threshold: Threshold) -> Bool {
-  @is_usable(threshold) & (@headroom() < threshold)
+  @is_usable(threshold) & (@headroom() < P.from_byte(threshold))
 }
 
 // The bit that a carrier holds, which is the lowest bit of its difference.
-pub inline fn Pair.bit(self) -> Bool { ((@left ^ @right) & 1) == 1 }
+pub inline fn Pair.bit(self) -> Bool { @left.minus(@right).is_odd() }
 
 // `was_stuck` is the pair's flag, or false if it has none.
-pub inline fn Pair.restored(self, threshold: Threshold, was_stuck: Bool) -> Pair {
+pub inline fn Pair.restored(self, threshold: Threshold, was_stuck: Bool) -> Pair<P> {
   gap = @gap()
-  halved = (gap +% u8(@left < @right)) >> 1
-  narrowed = if @is_within(2 *% threshold) { halved } else { gap -% threshold }
+  halved = gap.plus(P.from_byte(u8(@left < @right))).halved()
+  narrowed = if @is_within(2 *% threshold) { halved } else { gap.minus(P.from_byte(threshold)) }
   @with_gap(if @is_usable(threshold) & (not was_stuck) { narrowed } else { gap })
 }
 
 // Someone who sees only the marked pair can tell what it holds, and can undo the marking.
-pub proof fn marking_is_reversible(pair: Pair, threshold: Threshold, bit: Bool) {
+pub proof fn marking_is_reversible<P: Pixel>(pair: Pair<P>, threshold: Threshold, bit: Bool) {
   spec marked = pair.marked(threshold, bit)
   claim marked.is_carrier(threshold) == pair.can_carry(threshold)
   claim marked.has_flag(threshold) == pair.needs_flag(threshold)
@@ -81,16 +86,14 @@ pub proof fn marking_is_reversible(pair: Pair, threshold: Threshold, bit: Bool) 
 }
 
 // Every small difference is put to use, unless it's close to black or white.
-pub proof fn small_differences_carry(pair: Pair, threshold: Threshold) {
-  require 2 * threshold <= pair.left <= 255 - 2 * threshold
-  require 2 * threshold <= pair.right <= 255 - 2 * threshold
-
+proof fn small_differences_carry<P: Pixel>(pair: Pair<P>, threshold: Threshold) {
+  require is_midtone(pair, threshold)
   claim pair.can_carry(threshold) == (-threshold <= difference(pair) < threshold)
 }
 
 // The claims about room count carriers and flags, so this says which pairs those are, at any
-// brightness, and without the code's tricks on bytes.
-pub proof fn carriers_and_flags(pair: Pair, threshold: Threshold) {
+// brightness, and without the code's tricks.
+proof fn carriers_and_flags<P: Pixel>(pair: Pair<P>, threshold: Threshold) {
   spec is_usable = could_differ_by(pair, 3 * threshold)
   spec could_move_twice = could_differ_by(pair, difference(pair).abs() + 2 * threshold)
 
@@ -98,38 +101,60 @@ pub proof fn carriers_and_flags(pair: Pair, threshold: Threshold) {
   claim pair.needs_flag(threshold) == (is_usable and not could_move_twice)
 }
 
-// Whether two pixels with this pair's mean could be this far apart, without passing black or white.
-spec fn could_differ_by(pair: Pair, gap: Int) -> Bool {
-  darker = (pair.left + pair.right) / 2 - gap / 2
-  0 <= darker and darker + gap <= 255
+// A lemma is only proved at the depths that it's used at, and no other proof needs those two.
+pub proof fn at_both_depths(shallow: Pair<u8>, deep: Pair<u16>, threshold: Threshold) {
+  claim if shallow.can_carry(threshold) { difference(shallow).abs() <= threshold }
+  claim if deep.can_carry(threshold) { difference(deep).abs() <= threshold }
+
+  carriers_and_flags(shallow, threshold)
+  carriers_and_flags(deep, threshold)
+  if is_midtone(shallow, threshold) { small_differences_carry(shallow, threshold) }
+  if is_midtone(deep, threshold) { small_differences_carry(deep, threshold) }
 }
 
-spec fn difference(pair: Pair) -> Int { Int(pair.left) - pair.right }
+spec fn is_midtone<P: Pixel>(pair: Pair<P>, threshold: Threshold) -> Bool {
+  2 * threshold <= pair.left.level() <= P.white().level() - 2 * threshold
+    and 2 * threshold <= pair.right.level() <= P.white().level() - 2 * threshold
+}
+
+// Whether two pixels with this pair's mean could be this far apart, without passing black or white.
+spec fn could_differ_by<P: Pixel>(pair: Pair<P>, gap: Int) -> Bool {
+  darker = midpoint(pair) - gap / 2
+  0 <= darker and darker + gap <= P.white().level()
+}
+
+spec fn difference<P: Pixel>(pair: Pair<P>) -> Int { pair.left.level() - pair.right.level() }
+spec fn midpoint<P: Pixel>(pair: Pair<P>) -> Int { (pair.left.level() + pair.right.level()) / 2 }
 
 // The size of the difference.
-inline fn Pair.gap(self) -> u8 { max(@left, @right) -% min(@left, @right) }
+inline fn Pair.gap(self) -> P { max(@left, @right).minus(min(@left, @right)) }
 
-inline fn Pair.mean(self) -> u8 { min(@left, @right) +% (@gap() >> 1) }
+inline fn Pair.mean(self) -> P { min(@left, @right).plus(@gap().halved()) }
 
 // The widest gap that two pixels with this mean can have.
-inline fn Pair.widest_gap(self) -> u8 {
+inline fn Pair.widest_gap(self) -> P {
   mean = @mean()
-  if mean < 128 { mean +% mean +% 1 } else { ~mean +% ~mean }
+  to_white = P.white().minus(mean)
+  if mean < to_white { mean.plus(mean).plus(P.from_byte(1)) } else { to_white.plus(to_white) }
 }
 
 // How much wider the gap could get.
-inline fn Pair.headroom(self) -> u8 { @widest_gap() -% @gap() }
+inline fn Pair.headroom(self) -> P { @widest_gap().minus(@gap()) }
 
 // Carriers take the gaps up to 2t and flagged pairs take the widest t, and the two mustn't overlap.
-inline fn Pair.is_usable(self, threshold: Threshold) -> Bool { @widest_gap() >= 3 *% threshold }
+inline fn Pair.is_usable(self, threshold: Threshold) -> Bool {
+  @widest_gap() >= P.from_byte(3 *% threshold)
+}
 
 // Whether -limit <= left - right < limit.
-inline fn Pair.is_within(self, limit: u8) -> Bool { @gap() -% u8(@left < @right) < limit }
+inline fn Pair.is_within(self, limit: u8) -> Bool {
+  @gap().minus(P.from_byte(u8(@left < @right))) < P.from_byte(limit)
+}
 
 // The pair with the same mean and the same darker side, and another gap.
-inline fn Pair.with_gap(self, gap: u8) -> Pair {
-  dark = @mean() -% (gap >> 1)
-  light = dark +% gap
+inline fn Pair.with_gap(self, gap: P) -> Pair<P> {
+  dark = @mean().minus(gap.halved())
+  light = dark.plus(gap)
   is_rising = @left < @right
   Pair { left: if is_rising { dark } else { light }, right: if is_rising { light } else { dark } }
 }

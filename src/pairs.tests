@@ -1,6 +1,6 @@
 import crc
 
-fn pair(left: u8, right: u8) -> Pair { Pair { left, right } }
+fn pair(left: u8, right: u8) -> Pair<u8> { Pair { left, right } }
 
 test "a small difference is doubled, and takes the bit" {
   expect pair(206, 201).marked(8, true) == pair(209, 198)
@@ -29,6 +29,24 @@ test "black and white pairs are left alone, and need no flag" {
   threshold = Threshold(each(1..=32))
   expect flat.marked(threshold, true) == flat
   expect not flat.can_carry(threshold) and not flat.needs_flag(threshold)
+}
+
+fn deep(left: u16, right: u16) -> Pair<u16> { Pair { left, right } }
+
+test "a 16-bit pair is marked on its whole values, across a carry between its bytes" {
+  expect deep(257, 252).marked(8, true) == deep(260, 249)
+  expect deep(260, 249).restored(8, false) == deep(257, 252)
+  expect deep(255, 255).marked(1, true) == deep(256, 255)
+  expect not deep(0x1200, 0x1100).can_carry(32)
+  expect deep(0x1200, 0x1100).marked(32, false) == deep(0x1210, 0x10f0)
+}
+
+test "in 16 bits, white is 65535" {
+  expect deep(255, 200).marked(2, false) == deep(256, 199)
+  expect deep(65_535, 200).marked(2, false) == deep(65_535, 200)
+  expect deep(65_534, 201).marked(2, false) == deep(65_535, 200)
+  expect deep(65_535, 200).has_flag(2)
+  expect not deep(65_535, 65_535).can_carry(1) and not deep(65_535, 65_535).needs_flag(1)
 }
 
 // The CRC-32 of what marking does with every possible pair.
