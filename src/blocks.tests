@@ -12,7 +12,7 @@ test "each pair is visited once, and an odd last pixel is left alone" {
 }
 
 test "a short block is filled up with black pairs" {
-  block = Block.load([9, 9, 9, 9, 9], 0)
+  block = Block.load([u8(9), 9, 9, 9, 9], 0)
   expect block.mask(pair => pair == Pair { left: 0, right: 0 }) == 0xffff_fffc
 }
 

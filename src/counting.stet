@@ -1,16 +1,17 @@
 // What it means for a payload to fit, counted one pair at a time. Only claims use these words.
 import ./blocks { lanes, pair_at }
+import ./depths { Pixel }
 import ./pairs { Pair, Threshold }
 import ./streams { ones_below }
 
 // Whether marking could stop after some block, with a carrier for every flag and payload bit.
-pub spec fn has_room(pixels: [u8], threshold: Threshold, payload_size: Int) -> Bool {
+pub spec fn has_room<P: Pixel>(pixels: [P], threshold: Threshold, payload_size: Int) -> Bool {
   any blocks in 1..=blocks_in(pixels) { spare_bits(pixels, threshold, blocks) >= 8 * payload_size }
 }
 
 // Whether this is the fewest blocks that have room.
-pub spec fn stops_after(
-  pixels: [u8],
+pub spec fn stops_after<P: Pixel>(
+  pixels: [P],
   threshold: Threshold,
   payload_size: Int,
   blocks: Int,
@@ -20,16 +21,16 @@ pub spec fn stops_after(
     and every fewer in 1..blocks { spare_bits(pixels, threshold, fewer) < 8 * payload_size }
 }
 
-pub spec fn blocks_in(pixels: [u8]) -> Int { (pixels.size / 2 + lanes - 1) / lanes }
+pub spec fn blocks_in<P: Pixel>(pixels: [P]) -> Int { (pixels.size / 2 + lanes - 1) / lanes }
 
 // The carriers in the first blocks that their flags don't use up.
-pub spec fn spare_bits(pixels: [u8], threshold: Threshold, blocks: Int) -> Int {
+pub spec fn spare_bits<P: Pixel>(pixels: [P], threshold: Threshold, blocks: Int) -> Int {
   count(pixels, threshold, :can_carry, lanes * blocks)
     - count(pixels, threshold, :needs_flag, lanes * blocks)
 }
 
 // The same, as counted in marked pixels.
-pub spec fn marked_spare_bits(marked: [u8], threshold: Threshold, blocks: Int) -> Int {
+pub spec fn marked_spare_bits<P: Pixel>(marked: [P], threshold: Threshold, blocks: Int) -> Int {
   count(marked, threshold, :is_carrier, lanes * blocks)
     - count(marked, threshold, :has_flag, lanes * blocks)
 }
@@ -37,7 +38,7 @@ pub spec fn marked_spare_bits(marked: [u8], threshold: Threshold, blocks: Int) -
 // The tests of pairs.stet, by name, so that one definition or lemma serves them all.
 pub spec type Test = can_carry | needs_flag | is_stuck | is_carrier | has_flag | bit
 
-pub spec fn passes(pair: Pair<u8>, threshold: Threshold, test: Test) -> Bool {
+pub spec fn passes<P: Pixel>(pair: Pair<P>, threshold: Threshold, test: Test) -> Bool {
   opaque
   match test {
     :can_carry => pair.can_carry(threshold)
@@ -50,7 +51,7 @@ pub spec fn passes(pair: Pair<u8>, threshold: Threshold, test: Test) -> Bool {
 }
 
 // How many of the pairs before `end` pass the test.
-pub spec fn count(pixels: [u8], threshold: Threshold, test: Test, end: Int) -> Int {
+pub spec fn count<P: Pixel>(pixels: [P], threshold: Threshold, test: Test, end: Int) -> Int {
   claim 0 <= result <= max(end, 0)
 
   if end <= 0 { return 0 }
@@ -58,14 +59,26 @@ pub spec fn count(pixels: [u8], threshold: Threshold, test: Test, end: Int) -> I
 }
 
 // Whether a mask has the test's answers for the block with this index.
-pub spec fn is_mask(mask: u32, pixels: [u8], threshold: Threshold, test: Test, index: Int) -> Bool {
+pub spec fn is_mask<P: Pixel>(
+  mask: u32,
+  pixels: [P],
+  threshold: Threshold,
+  test: Test,
+  index: Int,
+) -> Bool {
   every k in 0..lanes {
     has_bit32(mask, k) == passes(pair_at(pixels, lanes * index + k), threshold, test)
   }
 }
 
 // Counting a mask's ones is counting its block's pairs.
-pub proof fn mask_counts(mask: u32, pixels: [u8], threshold: Threshold, test: Test, index: Int) {
+pub proof fn mask_counts<P: Pixel>(
+  mask: u32,
+  pixels: [P],
+  threshold: Threshold,
+  test: Test,
+  index: Int,
+) {
   spec first = lanes * index
   spec before = count(pixels, threshold, test, first)
 
@@ -81,7 +94,7 @@ pub proof fn mask_counts(mask: u32, pixels: [u8], threshold: Threshold, test: Te
   }
 }
 
-pub proof fn counts_only_grow(pixels: [u8], threshold: Threshold, test: Test, end: Int) {
+pub proof fn counts_only_grow<P: Pixel>(pixels: [P], threshold: Threshold, test: Test, end: Int) {
   claim every at in 0..end {
     if passes(pair_at(pixels, at), threshold, test) {
       count(pixels, threshold, test, at) < count(pixels, threshold, test, end)

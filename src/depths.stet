@@ -2,6 +2,7 @@
 // terms of these operations, and each depth keeps vector lanes of its own width.
 
 pub trait Pixel: Plain + Ordered {
+  black() -> Self
   white() -> Self
   from_byte(byte: u8) -> Self
   level(self) -> Int
@@ -15,6 +16,7 @@ pub trait Pixel: Plain + Ordered {
 }
 
 u8 is Pixel {
+  inline fn black() -> u8 { 0 }
   inline fn white() -> u8 { 255 }
   inline fn from_byte(byte: u8) -> u8 { byte }
   inline fn level(self) -> Int { self }
@@ -25,6 +27,7 @@ u8 is Pixel {
 }
 
 u16 is Pixel {
+  inline fn black() -> u16 { 0 }
   inline fn white() -> u16 { 65_535 }
   inline fn from_byte(byte: u8) -> u16 { byte }
   inline fn level(self) -> Int { self }

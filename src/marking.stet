@@ -3,13 +3,14 @@
 import ./blocks { differ_only_in_pairs, lanes, pair_at }
 import ./counting { Test, count, passes }
 import ./dealing { Collector }
+import ./depths { Pixel }
 import ./pairs { Pair, Threshold }
 import ./streams { bit_at }
 
 // The pairs before `end` are marked, each carrier with the stream's next bit, and no others are.
-pub spec fn is_marking(
-  marked: [u8],
-  original: [u8],
+pub spec fn is_marking<P: Pixel>(
+  marked: [P],
+  original: [P],
   threshold: Threshold,
   stream: [u8],
   end: Int,
@@ -20,15 +21,20 @@ pub spec fn is_marking(
   }
 }
 
-pub spec fn marked_pair(original: [u8], threshold: Threshold, stream: [u8], at: Int) -> Pair<u8> {
+pub spec fn marked_pair<P: Pixel>(
+  original: [P],
+  threshold: Threshold,
+  stream: [u8],
+  at: Int,
+) -> Pair<P> {
   opaque
   pair_at(original, at).marked(threshold, dealt_bit(original, threshold, :can_carry, stream, at))
 }
 
 // The pairs before `end` are restored, each flagged one with the next flag, and no others are.
-pub spec fn is_restoring(
-  restored: [u8],
-  marked: [u8],
+pub spec fn is_restoring<P: Pixel>(
+  restored: [P],
+  marked: [P],
   threshold: Threshold,
   flags: [u8],
   end: Int,
@@ -39,15 +45,20 @@ pub spec fn is_restoring(
   }
 }
 
-pub spec fn restored_pair(marked: [u8], threshold: Threshold, flags: [u8], at: Int) -> Pair<u8> {
+pub spec fn restored_pair<P: Pixel>(
+  marked: [P],
+  threshold: Threshold,
+  flags: [u8],
+  at: Int,
+) -> Pair<P> {
   opaque
   pair_at(marked, at).restored(threshold, dealt_bit(marked, threshold, :has_flag, flags, at))
 }
 
 // Whether the stream starts with a bit for each `selected` pair before `end`, which is its `value`.
-pub spec fn is_collection(
+pub spec fn is_collection<P: Pixel>(
   stream: [u8],
-  pixels: [u8],
+  pixels: [P],
   threshold: Threshold,
   selected: Test,
   value: Test,
@@ -62,9 +73,9 @@ pub spec fn is_collection(
 }
 
 // The same, of a collector that holds nothing else.
-pub spec fn has_collected(
+pub spec fn has_collected<P: Pixel>(
   collector: Collector,
-  pixels: [u8],
+  pixels: [P],
   threshold: Threshold,
   selected: Test,
   value: Test,
@@ -79,8 +90,8 @@ pub spec fn has_collected(
 }
 
 // The bit that a pair gets, when a stream is dealt to those that pass the test.
-pub spec fn dealt_bit(
-  pixels: [u8],
+pub spec fn dealt_bit<P: Pixel>(
+  pixels: [P],
   threshold: Threshold,
   test: Test,
   stream: [u8],
@@ -91,15 +102,15 @@ pub spec fn dealt_bit(
 }
 
 // No pixel has moved by more than half the threshold, rounded up, so none has wrapped around.
-pub spec fn is_close(marked: [u8], original: [u8], threshold: Threshold) -> Bool {
+pub spec fn is_close<P: Pixel>(marked: [P], original: [P], threshold: Threshold) -> Bool {
   marked.size == original.size and every at in 0..original.size {
-    (Int(marked[at]) - original[at]).abs() <= (threshold + 1) / 2
+    (marked[at].level() - original[at].level()).abs() <= (threshold + 1) / 2
   }
 }
 
-pub proof fn marking_stays_close(
-  marked: [u8],
-  original: [u8],
+pub proof fn marking_stays_close<P: Pixel>(
+  marked: [P],
+  original: [P],
   threshold: Threshold,
   stream: [u8],
   end: Int,

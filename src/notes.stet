@@ -150,7 +150,7 @@ pub fn extract(edit pixels: [u8], shape: Shape) -> List<u8> fails Unreadable {
   payload = sweeps.recover(edit pixels[header.pixel_count..], fields.threshold, payload_size)
     else fail :damaged
   header.write_low_bits(edit pixels, payload[..header.byte_count])
-  prove every hiding: Hiding {
+  prove every hiding: Hiding<u8> {
     every original: List<u8> {
       every note: List<u8> {
         every recorded: Shape? {
@@ -192,12 +192,12 @@ pub fn comes_back(original: [u8], shape: Shape, note: [u8]) -> Bool fails WontFi
 // Whether the marked pixels are the original ones, with this note in them. The shape is the
 // one that was recorded, which is none if an earlier version marked them.
 pub spec fn is_marked(marked: [u8], original: [u8], shape: Shape?, note: [u8]) -> Bool {
-  any hiding: Hiding { is_marked_by(hiding, marked, original, shape, note) }
+  any hiding: Hiding<u8> { is_marked_by(hiding, marked, original, shape, note) }
 }
 
 // The format, as it's described at the top of this file.
 spec fn is_marked_by(
-  hiding: Hiding,
+  hiding: Hiding<u8>,
   marked: [u8],
   original: [u8],
   shape: Shape?,

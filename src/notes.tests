@@ -1,12 +1,12 @@
 import ./pgm
 import ./plain
-import ./samples { Scene, noise }
+import ./samples { Scene, levels, noise }
 
 fn row(pixels: [u8]) -> Shape { Shape { width: pixels.size, height: 1 } }
 
 // Returns the threshold that was used, or none if the note was refused.
 fn check_embedding(original: [u8], note: [u8]) -> Int? {
-  expected = plain.gentlest_threshold(original, note.size)
+  expected = plain.gentlest_threshold(levels(original), 255, note.size)
   var pixels = copy original
   threshold = embed(edit pixels, row(pixels), note) catch _ {
     expect expected is none

@@ -1,18 +1,19 @@
 // Why the marked pixels alone give back the payload and the original ones. Nothing here is built.
 import ./blocks { lanes, pair_at }
 import ./counting { count, marked_spare_bits, passes, spare_bits, stops_after }
+import ./depths { Pixel }
 import ./marking { dealt_bit, is_collection, is_marking, is_restoring, restored_pair }
 import ./pairs { Threshold }
 import ./streams { bit_at }
 
 // All that went into one call of `hide`, and what came out.
-pub spec data Hiding {
-  original: List<u8>,
+pub spec data Hiding<P: Pixel> {
+  original: List<P>,
   payload: List<u8>,
   threshold: Threshold,
   blocks: Int,
   flags: List<u8>,
-  marked: List<u8>,
+  marked: List<P>,
 }
 
 pub spec fn Hiding.is_valid(self) -> Bool {
@@ -22,7 +23,7 @@ pub spec fn Hiding.is_valid(self) -> Bool {
 }
 
 // Whether it agrees with all that `recover` is told.
-pub spec fn Hiding.led_to(self, marked: [u8], threshold: Threshold, payload_size: Int) -> Bool {
+pub spec fn Hiding.led_to(self, marked: [P], threshold: Threshold, payload_size: Int) -> Bool {
   @is_valid() and @marked == marked and @threshold == threshold and @payload.size == payload_size
 }
 
@@ -38,7 +39,7 @@ spec fn Hiding.reads_as(self, found: [u8]) -> Bool {
 }
 
 // Both sides count the same spare bits, so they stop at the same block.
-pub proof fn spare_bits_agree(hiding: Hiding) {
+pub proof fn spare_bits_agree<P: Pixel>(hiding: Hiding<P>) {
   require hiding.is_valid()
   claim every blocks in 1..=hiding.blocks {
     marked_spare_bits(hiding.marked, hiding.threshold, blocks)
@@ -49,7 +50,7 @@ pub proof fn spare_bits_agree(hiding: Hiding) {
 }
 
 // The carriers' bits start with the payload, and the rest of them restore the original.
-pub proof fn both_come_back(hiding: Hiding, found: [u8], restored: [u8]) {
+pub proof fn both_come_back<P: Pixel>(hiding: Hiding<P>, found: [u8], restored: [P]) {
   spec size = hiding.payload.size
 
   require hiding.is_valid(), hiding.reads_as(found), size <= found.size
@@ -73,7 +74,7 @@ pub proof fn both_come_back(hiding: Hiding, found: [u8], restored: [u8]) {
   pixels_come_back(hiding, found[size..], restored)
 }
 
-proof fn pair_shows_its_role(hiding: Hiding, at: Int) {
+proof fn pair_shows_its_role<P: Pixel>(hiding: Hiding<P>, at: Int) {
   spec threshold = hiding.threshold
   spec before = pair_at(hiding.original, at)
   spec after = pair_at(hiding.marked, at)
@@ -90,7 +91,7 @@ proof fn pair_shows_its_role(hiding: Hiding, at: Int) {
   pairs.marking_is_reversible(before, threshold, bit)
 }
 
-proof fn counts_agree(hiding: Hiding, end: Int) {
+proof fn counts_agree<P: Pixel>(hiding: Hiding<P>, end: Int) {
   spec threshold = hiding.threshold
 
   require hiding.is_valid(), end <= hiding.end()
@@ -106,7 +107,7 @@ proof fn counts_agree(hiding: Hiding, end: Int) {
   }
 }
 
-proof fn stream_comes_back(hiding: Hiding, found: [u8], end: Int) {
+proof fn stream_comes_back<P: Pixel>(hiding: Hiding<P>, found: [u8], end: Int) {
   require hiding.is_valid(), hiding.reads_as(found), end <= hiding.end()
   claim every at in 0..count(hiding.original, hiding.threshold, :can_carry, end) {
     bit_at(found, at) == bit_at(hiding.stream(), at)
@@ -119,7 +120,7 @@ proof fn stream_comes_back(hiding: Hiding, found: [u8], end: Int) {
   }
 }
 
-proof fn pair_comes_back(hiding: Hiding, flags: [u8], at: Int) {
+proof fn pair_comes_back<P: Pixel>(hiding: Hiding<P>, flags: [u8], at: Int) {
   require hiding.is_valid(),
     hiding.has_flags(flags),
     0 <= at < min(hiding.end(), hiding.original.size / 2)
@@ -134,7 +135,7 @@ proof fn pair_comes_back(hiding: Hiding, flags: [u8], at: Int) {
   pairs.marking_is_reversible(before, threshold, bit)
 }
 
-proof fn pixels_come_back(hiding: Hiding, flags: [u8], restored: [u8]) {
+proof fn pixels_come_back<P: Pixel>(hiding: Hiding<P>, flags: [u8], restored: [P]) {
   require hiding.is_valid(), hiding.has_flags(flags)
   require is_restoring(restored, hiding.marked, hiding.threshold, flags, hiding.end())
   claim restored == hiding.original

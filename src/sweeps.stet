@@ -6,6 +6,7 @@
 import ./blocks { Block, block_count, lanes, pair_at }
 import ./counting { has_room, stops_after }
 import ./dealing { Collector, Dealer }
+import ./depths { Pixel }
 import ./marking { has_collected, is_close, is_collection, is_marking, is_restoring }
 import ./pairs { Threshold }
 import ./reversal { Hiding }
@@ -15,7 +16,7 @@ pub type Plan { pub readonly threshold: Threshold, pub readonly blocks: Size, fl
 
 // The plan's blocks have a carrier for every flag and every bit of the payload, and no fewer do.
 // Its flags are those of these pixels.
-pub spec fn Plan.is_for(self, pixels: [u8], payload_size: Int) -> Bool {
+pub spec fn Plan.is_for<P: Pixel>(self, pixels: [P], payload_size: Int) -> Bool {
   stops_after(pixels, @threshold, payload_size, @blocks)
     and is_collection(@flags, pixels, @threshold, :needs_flag, :is_stuck, lanes * @blocks)
 }
@@ -23,7 +24,7 @@ pub spec fn Plan.is_for(self, pixels: [u8], payload_size: Int) -> Bool {
 // `room` is the size of the largest payload that would have fit, in bytes.
 pub type Survey = fits(Plan) | too_small(room: Int)
 
-pub simd fn survey(pixels: [u8], threshold: Threshold, payload_size: Size) -> Survey {
+pub simd fn survey<P: Pixel>(pixels: [P], threshold: Threshold, payload_size: Size) -> Survey {
   claim (result is :fits(_)) == has_room(pixels, threshold, payload_size)
   claim if result is :fits(plan) {
     plan.threshold == threshold and plan.is_for(pixels, payload_size)
@@ -68,11 +69,11 @@ pub simd fn survey(pixels: [u8], threshold: Threshold, payload_size: Size) -> Su
   :too_small(most_bits / 8)
 }
 
-pub spec fn Plan.hiding(self, original: [u8], payload: [u8], marked: [u8]) -> Hiding {
+pub spec fn Plan.hiding<P: Pixel>(self, original: [P], payload: [u8], marked: [P]) -> Hiding<P> {
   Hiding { original, payload, threshold: @threshold, blocks: @blocks, flags: @flags, marked }
 }
 
-pub simd fn hide(edit pixels: [u8], plan: Plan, take payload: List<u8>) {
+pub simd fn hide<P: Pixel>(edit pixels: [P], plan: Plan, take payload: List<u8>) {
   require plan.blocks <= block_count(pixels)
   proved require plan.is_for(pixels, payload.size)
   claim plan.hiding(old pixels, payload, pixels).is_valid()
@@ -102,18 +103,18 @@ pub simd fn hide(edit pixels: [u8], plan: Plan, take payload: List<u8>) {
 
 // Returns the payload and restores the pixels. If they have no room for a payload of this size, it
 // returns none and leaves them alone. It can't tell whether they were really marked.
-pub fn recover(edit pixels: [u8], threshold: Threshold, payload_size: Size) -> List<u8>? {
+pub fn recover<P: Pixel>(edit pixels: [P], threshold: Threshold, payload_size: Size) -> List<u8>? {
   claim if result is some(payload) { payload.size == payload_size } else { pixels == old pixels }
 
   // It undoes any hiding that leaves these pixels.
-  claim every hiding: Hiding {
+  claim every hiding: Hiding<P> {
     if hiding.led_to(old pixels, threshold, payload_size) {
       result is some(payload) and payload == hiding.payload and pixels == hiding.original
     }
   }
 
   found = read_stream(pixels, threshold, payload_size)
-  prove every hiding: Hiding {
+  prove every hiding: Hiding<P> {
     if hiding.led_to(pixels, threshold, payload_size) {
       found is some((_, end)) and end == hiding.blocks
     }
@@ -123,7 +124,7 @@ pub fn recover(edit pixels: [u8], threshold: Threshold, payload_size: Size) -> L
 
   (stream, blocks) = try found
   restore(edit pixels, threshold, blocks, stream[payload_size..])
-  prove every hiding: Hiding {
+  prove every hiding: Hiding<P> {
     if hiding.led_to(old pixels, threshold, payload_size) {
       stream[..payload_size] == hiding.payload and pixels == hiding.original
     }
@@ -137,7 +138,11 @@ pub fn recover(edit pixels: [u8], threshold: Threshold, payload_size: Size) -> L
 }
 
 // Returns all that the carriers hold, and the number of blocks that were marked.
-simd fn read_stream(pixels: [u8], threshold: Threshold, payload_size: Size) -> (List<u8>, Size)? {
+simd fn read_stream<P: Pixel>(
+  pixels: [P],
+  threshold: Threshold,
+  payload_size: Size,
+) -> (List<u8>, Size)? {
   claim if result is some((stream, blocks)) {
     1 <= blocks <= block_count(pixels)
       and counting.marked_spare_bits(pixels, threshold, blocks) >= 8 * payload_size
@@ -173,7 +178,7 @@ simd fn read_stream(pixels: [u8], threshold: Threshold, payload_size: Size) -> (
   none
 }
 
-simd fn restore(edit pixels: [u8], threshold: Threshold, blocks: Size, flags: [u8]) {
+simd fn restore<P: Pixel>(edit pixels: [P], threshold: Threshold, blocks: Size, flags: [u8]) {
   require blocks <= block_count(pixels)
   claim is_restoring(pixels, old pixels, threshold, flags, lanes * blocks)
 
