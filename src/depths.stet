@@ -1,5 +1,6 @@
 // A pixel is a brightness of 8 or 16 bits, with zero as black. Marking is written once for both, in
 // terms of these operations, and each depth keeps vector lanes of its own width.
+import crc
 
 pub trait Pixel: Plain + Ordered {
   black() -> Self
@@ -13,6 +14,13 @@ pub trait Pixel: Plain + Ordered {
 
   halved(self) -> Self
   is_odd(self) -> Bool
+
+  // The bytes that stand for these pixels in a checksum, whatever file they came from.
+  spec bytes_of(pixels: [Self]) -> [u8]
+
+  // Continues a CRC-32 over those bytes.
+  crc32(sum: u32, pixels: [Self]) -> u32
+    claim result == crc.crc32_of(sum, Self.bytes_of(pixels))
 }
 
 u8 is Pixel {
@@ -24,6 +32,8 @@ u8 is Pixel {
   inline fn minus(self, other: u8) -> u8 { self -% other }
   inline fn halved(self) -> u8 { self >> 1 }
   inline fn is_odd(self) -> Bool { (self & 1) == 1 }
+  spec fn bytes_of(pixels: [u8]) -> [u8] { pixels }
+  fn crc32(sum: u32, pixels: [u8]) -> u32 { crc.crc32(sum, pixels) }
 }
 
 u16 is Pixel {
@@ -35,4 +45,24 @@ u16 is Pixel {
   inline fn minus(self, other: u16) -> u16 { self -% other }
   inline fn halved(self) -> u16 { self >> 1 }
   inline fn is_odd(self) -> Bool { (self & 1) == 1 }
+
+  // The low byte comes first.
+  spec fn bytes_of(pixels: [u16]) -> [u8] {
+    range_list(0, 2 * pixels.size).map(at => pixels[at / 2].le_bytes()[at % 2])
+  }
+
+  // It goes a piece at a time, so that it needs no copy of the picture.
+  fn crc32(sum: u32, pixels: [u16]) -> u32 {
+    var so_far = sum, done: Size = 0, bytes = [u8(0); 2 * piece_size]
+    while done < pixels.size {
+      count = min(piece_size, pixels.size - done)
+      for at in 0..count { bytes.store_le16(2 * at, pixels[done + at]) }
+      so_far = crc.crc32(so_far, bytes[..2 * count])
+      done += count
+    }
+
+    so_far
+  }
 }
+
+const piece_size = 4096

@@ -8,6 +8,8 @@
 //
 // The checksum is the CRC-32 of the threshold, the original pixels and the note, XORed with the
 // code of the picture's shape (see shapes.stet). Earlier versions wrote "PN1", and no such code.
+// In the checksum, a pixel is its brightness, and one of 16 bits has its low byte first.
+import ./depths { Pixel }
 import ./pairs { Threshold }
 import ./shapes { Shape }
 import ./streams { bit_at }
@@ -52,52 +54,55 @@ fn decode(bytes: [u8]) -> Header? {
 }
 
 // Returns the header that a picture's pixels hold, if they have one.
-pub fn find(pixels: [u8]) -> Header? {
+pub fn find<P: Pixel>(pixels: [P]) -> Header? {
   if pixels.size < pixel_count { none } else { decode(read_low_bits(pixels)) }
 }
 
 // Returns the lowest bits of the header's pixels.
-pub fn read_low_bits(pixels: [u8]) -> List<u8> {
+pub fn read_low_bits<P: Pixel>(pixels: [P]) -> List<u8> {
   require pixels.size >= pixel_count
   claim has_low_bits(pixels, result)
 
   var bytes = List.filled(byte_count, u8(0))
   for at in 0..pixel_count {
-    invariant every k in 0..pixel_count { bit_at(bytes, k) == (k < at and pixels[k] % 2 == 1) }
+    invariant every k in 0..pixel_count {
+      bit_at(bytes, k) == (k < at and pixels[k].level() % 2 == 1)
+    }
 
-    bytes[at / 8] |= (pixels[at] & 1) << (at % 8)
+    bytes[at / 8] |= u8(pixels[at].is_odd()) << (at % 8)
   }
 
   bytes
 }
 
-pub fn write_low_bits(edit pixels: [u8], bytes: [u8]) {
+pub fn write_low_bits<P: Pixel>(edit pixels: [P], bytes: [u8]) {
   require pixels.size >= pixel_count, bytes.size == byte_count
   claim has_low_bits(pixels, bytes)
   claim differ_only_in_low_bits(pixels, old pixels)
   claim pixels[pixel_count..] == (old pixels)[pixel_count..]
 
   for at in 0..pixel_count {
-    pixels[at] = (pixels[at] & 0xfe) | ((bytes[at / 8] >> (at % 8)) & 1)
+    half = pixels[at].halved()
+    pixels[at] = half.plus(half).plus(P.from_byte((bytes[at / 8] >> (at % 8)) & 1))
   }
 }
 
 // Whether the lowest bits of the header's pixels spell these bytes.
-pub spec fn has_low_bits(pixels: [u8], bytes: [u8]) -> Bool {
+pub spec fn has_low_bits<P: Pixel>(pixels: [P], bytes: [u8]) -> Bool {
   pixels.size >= pixel_count
     and bytes.size == byte_count
-    and every at in 0..pixel_count { bit_at(bytes, at) == (pixels[at] % 2 == 1) }
+    and every at in 0..pixel_count { bit_at(bytes, at) == (pixels[at].level() % 2 == 1) }
 }
 
 // Whether the header's pixels are the same in both, apart from their lowest bits.
-pub spec fn differ_only_in_low_bits(a: [u8], b: [u8]) -> Bool {
+pub spec fn differ_only_in_low_bits<P: Pixel>(a: [P], b: [P]) -> Bool {
   a.size == b.size
     and a.size >= pixel_count
-    and every at in 0..pixel_count { a[at] / 2 == b[at] / 2 }
+    and every at in 0..pixel_count { a[at].level() / 2 == b[at].level() / 2 }
 }
 
 // What was written is what's read.
-pub proof fn low_bits_read_back(pixels: [u8], bytes: [u8]) {
+pub proof fn low_bits_read_back<P: Pixel>(pixels: [P], bytes: [u8]) {
   require has_low_bits(pixels, bytes)
   claim read_low_bits(pixels) == bytes
 

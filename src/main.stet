@@ -83,7 +83,7 @@ fn extract(marked: cli.File, options: Extract) {
   claim before io.write_stdout(printed) { last notes.extract returned note and printed == note }
 
   // The note is taken from the pixels of the picture that was read, and checked against its shape.
-  claim before notes.extract(pixels, shape) {
+  claim before notes.extract<u8>(pixels, shape) {
     last read(marked) returned file
       and last pgm.find_raster(file) returned raster
       and file.slice(raster.start, raster.end) == pixels
@@ -95,7 +95,9 @@ fn extract(marked: cli.File, options: Extract) {
     last read(marked) returned file
       and last pgm.find_raster(file) returned raster
       and raster.is_all_that_differs(saved, file)
-      and any notes.extract(restored, _) returned _ { saved[raster.start..raster.end] == restored }
+      and any notes.extract<u8>(restored, _) returned _ {
+        saved[raster.start..raster.end] == restored
+      }
   }
 
   // If a picture has enough pixels for a note, nothing else decides whether it's refused.

@@ -6,6 +6,7 @@ must not panic
 
 import crc
 import ./counting
+import ./depths { Pixel }
 import ./header { Header }
 import ./marking
 import ./pairs { Threshold }
@@ -22,7 +23,7 @@ pub data WontFit { room: Size? }
 pub type Unreadable = no_note | damaged
 
 // Marks the pixels, and returns the threshold that it took.
-pub fn embed(edit pixels: [u8], shape: Shape, note: [u8]) -> Threshold fails WontFit {
+pub fn embed<P: Pixel>(edit pixels: [P], shape: Shape, note: [u8]) -> Threshold fails WontFit {
   // A note goes in if it fits at any threshold, and takes the gentlest of those.
   claim succeeds == fits_at_all(old pixels, note.size)
   claim if succeeds { is_gentlest(result, old pixels, note.size) }
@@ -57,7 +58,7 @@ pub fn embed(edit pixels: [u8], shape: Shape, note: [u8]) -> Threshold fails Won
 }
 
 // A higher threshold doesn't always have more room, so each is tried in turn.
-fn gentlest_plan(pixels: [u8], note_size: Size) -> Plan fails WontFit {
+fn gentlest_plan<P: Pixel>(pixels: [P], note_size: Size) -> Plan fails WontFit {
   proved require note_size <= Size.max_items()
   claim succeeds == fits_at_all(pixels, note_size)
   claim if succeeds { is_gentlest(result.threshold, pixels, note_size) }
@@ -86,33 +87,33 @@ fn gentlest_plan(pixels: [u8], note_size: Size) -> Plan fails WontFit {
 }
 
 // Whether the pixels after the header have room for the note and its bookkeeping.
-spec fn fits(pixels: [u8], threshold: Threshold, note_size: Int) -> Bool {
+spec fn fits<P: Pixel>(pixels: [P], threshold: Threshold, note_size: Int) -> Bool {
   pixels.size >= header.pixel_count
     and counting.has_room(pixels[header.pixel_count..], threshold, header.byte_count + note_size)
 }
 
-spec fn fits_at_all(pixels: [u8], note_size: Int) -> Bool {
+spec fn fits_at_all<P: Pixel>(pixels: [P], note_size: Int) -> Bool {
   any threshold in thresholds { fits(pixels, threshold, note_size) }
 }
 
-spec fn is_gentlest(chosen: Threshold, pixels: [u8], note_size: Int) -> Bool {
+spec fn is_gentlest<P: Pixel>(chosen: Threshold, pixels: [P], note_size: Int) -> Bool {
   thresholds.has(chosen) and fits(pixels, chosen, note_size) and every threshold in thresholds {
     if threshold < chosen { not fits(pixels, threshold, note_size) }
   }
 }
 
 // Whether every note up to this size fits, and no larger one does.
-spec fn is_room(room: Size?, pixels: [u8]) -> Bool {
+spec fn is_room<P: Pixel>(room: Size?, pixels: [P]) -> Bool {
   every size: Size {
     fits_at_all(pixels, size) == (room is some(most) and size <= most)
   }
 }
 
 // Returns the note, and restores the original pixels. After a failure, the pixels are of no use.
-pub fn extract(edit pixels: [u8], shape: Shape) -> List<u8> fails Unreadable {
+pub fn extract<P: Pixel>(edit pixels: [P], shape: Shape) -> List<u8> fails Unreadable {
   // Whatever picture and note these pixels were made from, in either format, those are what come
   // back.
-  claim every original: List<u8> {
+  claim every original: List<P> {
     every note: List<u8> {
       if is_marked(old pixels, original, shape, note)
           or is_marked(old pixels, original, none, note) {
@@ -123,7 +124,7 @@ pub fn extract(edit pixels: [u8], shape: Shape) -> List<u8> fails Unreadable {
 
   // The same pixels in other rows are always refused, with no chance that the checksum matches.
   claim every other: Shape {
-    every original: List<u8> {
+    every original: List<P> {
       every note: List<u8> {
         if is_marked(old pixels, original, other, note)
             and other.is_rearranged_as(shape, pixels.size) {
@@ -150,8 +151,8 @@ pub fn extract(edit pixels: [u8], shape: Shape) -> List<u8> fails Unreadable {
   payload = sweeps.recover(edit pixels[header.pixel_count..], fields.threshold, payload_size)
     else fail :damaged
   header.write_low_bits(edit pixels, payload[..header.byte_count])
-  prove every hiding: Hiding<u8> {
-    every original: List<u8> {
+  prove every hiding: Hiding<P> {
+    every original: List<P> {
       every note: List<u8> {
         every recorded: Shape? {
           if is_marked_by(hiding, old pixels, original, recorded, note) {
@@ -180,7 +181,14 @@ pub fn extract(edit pixels: [u8], shape: Shape) -> List<u8> fails Unreadable {
 }
 
 // The main promise, in terms of the code alone. It's here to be proved, and nothing calls it.
-pub fn comes_back(original: [u8], shape: Shape, note: [u8]) -> Bool fails WontFit {
+pub fn both_depths_come_back(shallow: [u8], deep: [u16], shape: Shape, note: [u8]) -> Bool {
+  claim result
+
+  (comes_back(shallow, shape, note) catch _ { true })
+    and (comes_back(deep, shape, note) catch _ { true })
+}
+
+fn comes_back<P: Pixel>(original: [P], shape: Shape, note: [u8]) -> Bool fails WontFit {
   claim if succeeds { result }
 
   var pixels = copy original
@@ -191,15 +199,15 @@ pub fn comes_back(original: [u8], shape: Shape, note: [u8]) -> Bool fails WontFi
 
 // Whether the marked pixels are the original ones, with this note in them. The shape is the
 // one that was recorded, which is none if an earlier version marked them.
-pub spec fn is_marked(marked: [u8], original: [u8], shape: Shape?, note: [u8]) -> Bool {
-  any hiding: Hiding<u8> { is_marked_by(hiding, marked, original, shape, note) }
+pub spec fn is_marked<P: Pixel>(marked: [P], original: [P], shape: Shape?, note: [u8]) -> Bool {
+  any hiding: Hiding<P> { is_marked_by(hiding, marked, original, shape, note) }
 }
 
 // The format, as it's described at the top of this file.
-spec fn is_marked_by(
-  hiding: Hiding<u8>,
-  marked: [u8],
-  original: [u8],
+spec fn is_marked_by<P: Pixel>(
+  hiding: Hiding<P>,
+  marked: [P],
+  original: [P],
   shape: Shape?,
   note: [u8],
 ) -> Bool {
@@ -215,25 +223,25 @@ spec fn is_marked_by(
 }
 
 // A flat picture reads the same at several thresholds, so an edit there shows only in the checksum.
-fn checksum(threshold: u8, pixels: [u8], shape: Shape?, note: [u8]) -> u32 {
+fn checksum<P: Pixel>(threshold: u8, pixels: [P], shape: Shape?, note: [u8]) -> u32 {
   claim result == checksum_of(threshold, pixels, shape, note)
 
   // A CRC that's continued over three pieces is the CRC of the whole.
   proof {
-    crc.crc32_of_concatenation(0, [threshold], pixels)
-    crc.crc32_of_concatenation(0, [threshold] + pixels, note)
+    crc.crc32_of_concatenation(0, [threshold], P.bytes_of(pixels))
+    crc.crc32_of_concatenation(0, [threshold] + P.bytes_of(pixels), note)
   }
 
-  sum = crc.crc32(crc.crc32(crc.crc32(0, [threshold]), pixels), note)
+  sum = crc.crc32(P.crc32(crc.crc32(0, [threshold]), pixels), note)
   if shape is some(covered) { sum ^ covered.code() } else { sum }
 }
 
-spec fn checksum_of(threshold: u8, pixels: [u8], shape: Shape?, note: [u8]) -> u32 {
+spec fn checksum_of<P: Pixel>(threshold: u8, pixels: [P], shape: Shape?, note: [u8]) -> u32 {
   opaque
-  crc.crc32_of(0, [threshold] + pixels + note) ^ (shape?.code() else 0)
+  crc.crc32_of(0, [threshold] + P.bytes_of(pixels) + note) ^ (shape?.code() else 0)
 }
 
-proof fn checksums_differ(threshold: u8, pixels: [u8], a: Shape, b: Shape, note: [u8]) {
+proof fn checksums_differ<P: Pixel>(threshold: u8, pixels: [P], a: Shape, b: Shape, note: [u8]) {
   require 0 < pixels.size <= Size.max_items(), a.is_rearranged_as(b, pixels.size)
   claim checksum_of(threshold, pixels, a, note) != checksum_of(threshold, pixels, b, note)
 

@@ -2,11 +2,11 @@ import ./pgm
 import ./plain
 import ./samples { Scene, levels, noise }
 
-fn row(pixels: [u8]) -> Shape { Shape { width: pixels.size, height: 1 } }
+fn row<P>(pixels: [P]) -> Shape { Shape { width: pixels.size, height: 1 } }
 
 // Returns the threshold that was used, or none if the note was refused.
-fn check_embedding(original: [u8], note: [u8]) -> Int? {
-  expected = plain.gentlest_threshold(levels(original), 255, note.size)
+fn check_embedding<P: Pixel>(original: [P], note: [u8]) -> Int? {
+  expected = plain.gentlest_threshold(levels(original), P.white().level(), note.size)
   var pixels = copy original
   threshold = embed(edit pixels, row(pixels), note) catch _ {
     expect expected is none
@@ -15,7 +15,7 @@ fn check_embedding(original: [u8], note: [u8]) -> Int? {
 
   expect expected == Int(threshold)
   for at, pixel in pixels {
-    expect (Int(pixel) - original[at]).abs() <= (Int(threshold) + 1) / 2
+    expect (pixel.level() - original[at].level()).abs() <= (Int(threshold) + 1) / 2
   }
 
   expect extract(edit pixels, row(pixels)) == note
@@ -23,7 +23,7 @@ fn check_embedding(original: [u8], note: [u8]) -> Int? {
   Int(threshold)
 }
 
-fn room_in(original: [u8]) -> Size? {
+fn room_in<P: Pixel>(original: [P]) -> Size? {
   var pixels = copy original
   _ = embed(edit pixels, row(pixels), List.filled(pixels.size, u8(0))) catch refusal {
     return refusal.room
@@ -37,16 +37,21 @@ test "a note takes the gentlest threshold, and comes back with every pixel" (
   note: List<u8>,
 ) {
   _ = check_embedding(scene.pixels(), note)
+  _ = check_embedding(scene.deep_pixels(), note)
 }
 
-test "a refusal names the largest note that fits" (scene: Scene) {
-  pixels = scene.pixels()
+fn check_room<P: Pixel>(pixels: [P], seed: u16) {
   if room_in(pixels) is some(room) {
-    expect check_embedding(pixels, noise(scene.seed, room)) is not none
-    expect check_embedding(pixels, noise(scene.seed, room + 1)) is none
+    expect check_embedding(pixels, noise(seed, room)) is not none
+    expect check_embedding(pixels, noise(seed, room + 1)) is none
   } else {
     expect check_embedding(pixels, "") is none
   }
+}
+
+test "a refusal names the largest note that fits" (scene: Scene) {
+  check_room(scene.pixels(), scene.seed)
+  check_room(scene.deep_pixels(), scene.seed)
 }
 
 test "each threshold is used when the one before it is too gentle" {
@@ -65,6 +70,9 @@ test "each threshold is used when the one before it is too gentle" {
   )
   pixels = List.filled_by(600, at => u8(if at % 2 == 0 { 110 + difference } else { 110 }))
   expect check_embedding(pixels, "SF 1042") == threshold
+
+  // In 16 bits it counts steps of 1 in 65535. These pairs straddle 256.
+  expect check_embedding(pixels.map(pixel => u16(pixel) + 145), "SF 1042") == threshold
 }
 
 test "a flat picture holds a bit in each pair, less the bookkeeping" {
@@ -76,6 +84,7 @@ test "a flat picture holds a bit in each pair, less the bookkeeping" {
 test "black, white and pure noise have no room" {
   expect room_in(List.filled(4000, u8(each(0, 255)))) is none
   expect room_in(noise(1, 4000)) is none
+  expect room_in(List.filled(4000, u16(each(0, 65_535)))) is none
 }
 
 test "a blown-out sky costs no room" {
@@ -118,6 +127,22 @@ test "an edit to any pixel is refused, unless it only hits the padding after the
       expect extract(edit pixels, row(pixels)) fails _
     }
   }
+}
+
+test "an edit to either byte of a 16-bit pixel is refused, far past the note too" {
+  var pixels = List.filled(9000, u16(30_000))
+  _ = embed(edit pixels, row(pixels), "SF 1042")
+  pixels[each(0, 130, 4095, 4096, 8999)] ^= u16(each(2, 0x100, 0x8000))
+  expect extract(edit pixels, row(pixels)) fails :damaged
+}
+
+test "the same values at the other depth give no note" {
+  var shallow = List.filled(600, u8(90)), deep = List.filled(600, u16(90))
+  _ = embed(edit shallow, row(shallow), "x")
+  _ = embed(edit deep, row(deep), "x")
+  var widened = shallow.map(pixel => u16(pixel)), narrowed = deep.map(pixel => u8(pixel))
+  expect extract(edit widened, row(widened)) fails :damaged
+  expect extract(edit narrowed, row(narrowed)) fails :damaged
 }
 
 test "a forged header is refused, whatever it says" (scene: Scene, fields: Header) {
