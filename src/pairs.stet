@@ -135,7 +135,11 @@ inline fn Pair.mean(self) -> P { min(@left, @right).plus(@gap().halved()) }
 inline fn Pair.widest_gap(self) -> P {
   mean = @mean()
   to_white = P.white().minus(mean)
-  if mean < to_white { mean.plus(mean).plus(P.from_byte(1)) } else { to_white.plus(to_white) }
+  if mean <= P.white().halved() {
+    mean.plus(mean).plus(P.from_byte(1))
+  } else {
+    to_white.plus(to_white)
+  }
 }
 
 // How much wider the gap could get.
