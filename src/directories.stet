@@ -1,0 +1,83 @@
+// Reads a TIFF's header and its first directory, which lists the first picture's tags.
+//
+//   header     "II" or "MM" for the byte order, 42 in 2 bytes, and where the directory is in 4
+//   directory  a count in 2 bytes, that many entries, and where the next directory is in 4
+//   entry      a tag and a type in 2 bytes each, a count in 4, and in 4 more the value, or where
+//              it is if it's longer than that
+must not panic
+
+import ./spans { Span }
+
+const header_size = 8
+const entry_size = 12
+
+pub type Order = little_endian | big_endian
+
+pub inline fn Order.load_u16(self, bytes: [u8], at: Size) -> u16 {
+  require at + 2 <= bytes.size
+
+  if self is :little_endian { bytes.load_le16(at) } else { bytes.load_be16(at) }
+}
+
+inline fn Order.load_u32(self, bytes: [u8], at: Size) -> u32 {
+  require at + 4 <= bytes.size
+
+  if self is :little_endian { bytes.load_le32(at) } else { bytes.load_be32(at) }
+}
+
+// `value` is none if it runs past the file's end.
+pub data Entry { tag: u16, kind: u16, span: Span, value: [u8]? }
+
+// All that's read of a file, apart from its pixels. `span` is where the directory itself is.
+pub data Directory { order: Order, span: Span, entries: List<Entry>, file_size: Size }
+
+// Returns none if the directory isn't between the header and the file's end.
+pub fn read(file: [u8]) -> Directory? {
+  if file.size < header_size { return none }
+  order: Order = if file[0] == 'M' { :big_endian } else { :little_endian }
+  start: Size = order.load_u32(file, 4)
+  if start < header_size or start + 2 > file.size { return none }
+  count: Size = order.load_u16(file, start)
+  end = start + 2 + entry_size * count + 4
+  if end > file.size { return none }
+
+  entries = List.filled_by(count, index => read_entry(file, order, start + 2 + entry_size * index))
+  Directory { order, span: Span { start, end }, entries, file_size: file.size }
+}
+
+fn read_entry(file: [u8], order: Order, at: Size) -> Entry {
+  require at + entry_size <= file.size
+
+  kind = order.load_u16(file, at + 2)
+  size = item_size(kind) * Int(order.load_u32(file, at + 4))
+  start = if size <= 4 { at + 8 } else { Int(order.load_u32(file, at + 8)) }
+  span = Span { start, end: start + size }
+  Entry { tag: order.load_u16(file, at), kind, span, value: file.slice(span.start, span.end) }
+}
+
+// TIFF 6.0 has the types 1 to 12, and tells readers to skip any others. The rest came later.
+table item_size(kind: u16) -> u8 {
+  1 or 2 or 6 or 7         => 1
+  3 or 8                   => 2
+  4 or 9 or 11 or 13       => 4
+  5 or 10 or 12 or 16..=18 => 8
+  else                     => 0
+}
+
+// Returns none unless the value is in the file, and made of BYTEs, SHORTs or LONGs.
+pub fn Entry.numbers(self, order: Order) -> List<u32>? {
+  bytes = try @value
+  match @kind {
+    1 => bytes.map(byte => u32(byte))
+    3 => List.filled_by(bytes.size / 2, index => u32(order.load_u16(bytes, 2 * index)))
+    4 => List.filled_by(bytes.size / 4, index => order.load_u32(bytes, 4 * index))
+    else => none
+  }
+}
+
+// Where the header, the directory and its tags' values are.
+pub fn Directory.spans(self) -> List<Span> {
+  var all = @entries.map(entry => entry.span)
+  all.extend([Span { start: 0, end: header_size }, @span])
+  all
+}
