@@ -1,0 +1,184 @@
+// Finds the pixels of a TIFF's first picture, and refuses any file that isn't safe to mark.
+must not panic
+
+import ./directories { Directory, Order }
+import ./shapes { Shape }
+import ./spans { Span }
+
+pub table Depth | pixel_size: u8 {
+  eight_bits    | 1
+  sixteen_bits  | 2
+}
+
+// Where the pixels are, and how they're written. The strips are in the order of their rows, and
+// leave out any bytes past those. Together they have `byte_count` bytes.
+pub data Layout {
+  shape: Shape,
+  depth: Depth,
+  order: Order,
+  zero_is_white: Bool,
+  strips: List<Span>,
+  byte_count: Size,
+}
+
+// The tags that are needed, with their defaults in TIFF 6.0.
+pub table Tag    | code: u16 | title: Str                  | if_missing: u32? {
+  width          | 256       | "ImageWidth"                | none
+  height         | 257       | "ImageLength"               | none
+  bits           | 258       | "BitsPerSample"             | 1
+  compression    | 259       | "Compression"               | 1
+  photometric    | 262       | "PhotometricInterpretation" | none
+  strip_offsets  | 273       | "StripOffsets"              | none
+  samples        | 277       | "SamplesPerPixel"           | 1
+  rows_per_strip | 278       | "RowsPerStrip"              | 0xffff_ffff
+  strip_sizes    | 279       | "StripByteCounts"           | none
+  sample_format  | 339       | "SampleFormat"              | 1
+}
+
+pub table Feature | message: Str {
+  big_tiff        | "it's a BigTIFF"
+  compressed      | "it's compressed"
+  color           | "it's in color, or otherwise isn't plain grayscale"
+  tiled           | "it's tiled"
+  other_depth     | "its samples aren't unsigned whole numbers of 8 or 16 bits"
+  reversed_bits   | "the bits in its bytes are reversed (FillOrder 2)"
+}
+
+// It lists all that's wrong, so that the picture only has to be saved again once.
+pub data Unsupported { features: List<Feature> }
+
+Unsupported is Shown {
+  fn text(self) -> Text {
+    "this TIFF isn't supported: {@features.map(feature => feature.message).join("; ")}"
+  }
+}
+
+pub type Damage =
+  | bad_directory
+  | missing(Tag)
+  | repeated(Tag)
+  | bad_value(Tag)
+  | wrong_strip_count
+  | short_strip
+  | truncated
+  | overlap
+
+Damage is Shown {
+  fn text(self) -> Text {
+    reason: Text = match self {
+      :bad_directory => "its first directory is missing or cut off"
+      :missing(tag) => "its {tag.title} tag is missing"
+      :repeated(tag) => "its {tag.title} tag is given twice"
+      :bad_value(tag) => "its {tag.title} tag has no valid value"
+      :wrong_strip_count => "it has the wrong number of strips"
+      :short_strip => "a strip is too short for its rows"
+      :truncated => "its pixels run past the end of the file"
+      :overlap => "its pixels overlap each other, its header, its directory or a tag's value"
+    }
+
+    "this TIFF is damaged: {reason}"
+  }
+}
+
+// Whether the file starts as any kind of TIFF does.
+pub fn has_signature(file: [u8]) -> Bool { is_classic(file) or is_big(file) }
+
+fn is_classic(file: [u8]) -> Bool { file.starts_with("II*\0") or file.starts_with("MM\0*") }
+fn is_big(file: [u8]) -> Bool { file.starts_with("II+\0") or file.starts_with("MM\0+") }
+
+// The file has a TIFF's signature.
+pub fn find_layout(file: [u8]) -> Layout fails Unsupported | Damage {
+  if is_big(file) { fail Unsupported { features: [:big_tiff] } }
+  layout_of(directories.read(file) else fail Damage.bad_directory)
+}
+
+// This isn't given the file, so it can't depend on the pixels.
+fn layout_of(directory: Directory) -> Layout fails Unsupported | Damage {
+  features = unsupported_features(directory)
+  if not features.is_empty() { fail Unsupported { features } }
+
+  shape = Shape { width: positive(directory, :width), height: positive(directory, :height) }
+  depth: Depth = if number(directory, :bits) == 8 { :eight_bits } else { :sixteen_bits }
+  zero_is_white = number(directory, :photometric) == 0
+  row_size = shape.width * depth.pixel_size
+  byte_count = row_size.checked_mul(shape.height) else fail Damage.truncated
+  if byte_count > directory.file_size { fail Damage.truncated }
+
+  rows = min(positive(directory, :rows_per_strip), shape.height)
+  strips = find_strips(directory, row_size * rows, byte_count)
+  if not spans.are_apart(strips, directory.spans()) { fail Damage.overlap }
+  Layout { shape, depth, order: directory.order, zero_is_white, strips, byte_count }
+}
+
+fn unsupported_features(directory: Directory) -> List<Feature> fails Damage {
+  var features = List<Feature>()
+  if number(directory, :compression) != 1 { features.push(:compressed) }
+  if positive(directory, :samples) > 1 or numbers(directory, :photometric).any(kind => kind > 1) {
+    features.push(:color)
+  }
+
+  if directory.entries.any(entry => entry.tag is 322..=325) { features.push(:tiled) }
+
+  // These two tags have a value for each sample.
+  if numbers(directory, :bits).any(bits => bits != 8 and bits != 16)
+      or numbers(directory, :sample_format).any(format => format != 1) {
+    features.push(:other_depth)
+  }
+
+  if directory.entries.any(entry => reverses_bits(entry, directory.order)) {
+    features.push(:reversed_bits)
+  }
+
+  features
+}
+
+// With FillOrder 2, a viewer would show a change to a byte's lowest bit as one to its highest.
+fn reverses_bits(entry: directories.Entry, order: Order) -> Bool {
+  entry.tag == 266 and entry.span.size() <= 4 and entry.numbers(order) is some([2])
+}
+
+// Each strip has `full_size` bytes of pixels, except that the last has whatever is left.
+fn find_strips(directory: Directory, full_size: Size, byte_count: Size) -> List<Span> fails Damage {
+  (offsets, sizes) = (needed(directory, :strip_offsets), needed(directory, :strip_sizes))
+  count = byte_count.ceil_div(full_size)
+  if offsets.size != count or sizes.size != count { fail :wrong_strip_count }
+
+  var strips = List<Span>()
+  for index, offset in offsets {
+    size = min(full_size, byte_count - index * full_size)
+    if sizes[index] < size { fail :short_strip }
+    if offset + size > directory.file_size { fail :truncated }
+    strips.push(Span { start: offset, end: offset + size })
+  }
+
+  strips
+}
+
+// A tag's values, or else its default. It's empty if the tag is missing and has no default.
+fn numbers(directory: Directory, tag: Tag) -> List<u32> fails Damage {
+  if directory.entries.count(entry => entry.tag == tag.code) > 1 { fail :repeated(tag) }
+  entry = directory.entries.first_where(entry => entry.tag == tag.code) else {
+    return if tag.if_missing is some(value) { [value] } else { [] }
+  }
+
+  values = entry.numbers(directory.order) else fail :bad_value(tag)
+  if values.is_empty() { fail :bad_value(tag) }
+  values
+}
+
+fn needed(directory: Directory, tag: Tag) -> List<u32> fails Damage {
+  values = numbers(directory, tag)
+  if values.is_empty() { fail :missing(tag) }
+  values
+}
+
+fn number(directory: Directory, tag: Tag) -> u32 fails Damage {
+  [value] = needed(directory, tag) else fail :bad_value(tag)
+  value
+}
+
+fn positive(directory: Directory, tag: Tag) -> u32 fails Damage {
+  value = number(directory, tag)
+  if value == 0 { fail :bad_value(tag) }
+  value
+}
