@@ -2,6 +2,7 @@
 must not panic
 
 import ./directories { Directory, Order }
+import ./encodings { Encoding }
 import ./shapes { Shape }
 import ./spans { Span }
 
@@ -15,8 +16,7 @@ pub table Depth | pixel_size: u8 {
 pub data Layout {
   shape: Shape,
   depth: Depth,
-  order: Order,
-  zero_is_white: Bool,
+  encoding: Encoding,
   strips: List<Span>,
   byte_count: Size,
 }
@@ -99,7 +99,11 @@ fn layout_of(directory: Directory) -> Layout fails Unsupported | Damage {
 
   shape = Shape { width: positive(directory, :width), height: positive(directory, :height) }
   depth: Depth = if number(directory, :bits) == 8 { :eight_bits } else { :sixteen_bits }
-  zero_is_white = number(directory, :photometric) == 0
+  encoding = Encoding {
+    order: directory.order,
+    zero_is_white: number(directory, :photometric) == 0,
+  }
+
   row_size = shape.width * depth.pixel_size
   byte_count = row_size.checked_mul(shape.height) else fail Damage.truncated
   if byte_count > directory.file_size { fail Damage.truncated }
@@ -107,7 +111,7 @@ fn layout_of(directory: Directory) -> Layout fails Unsupported | Damage {
   rows = min(positive(directory, :rows_per_strip), shape.height)
   strips = find_strips(directory, row_size * rows, byte_count)
   if not spans.are_apart(strips, directory.spans()) { fail Damage.overlap }
-  Layout { shape, depth, order: directory.order, zero_is_white, strips, byte_count }
+  Layout { shape, depth, encoding, strips, byte_count }
 }
 
 fn unsupported_features(directory: Directory) -> List<Feature> fails Damage {

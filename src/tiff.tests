@@ -21,8 +21,8 @@ test "the strips hold just the rows, however the picture was saved" (saving: Sav
   file = picture.saved(saving).bytes()
   layout = find_layout(file)
   expect layout.shape == Shape { width: 3, height: 23 } and layout.depth == depth
-  expect (layout.order is :big_endian) == saving.is_big_endian
-  expect layout.zero_is_white == saving.zero_is_white
+  expect (layout.encoding.order is :big_endian) == saving.is_big_endian
+  expect layout.encoding.zero_is_white == saving.zero_is_white
   expect spans.gather(file, layout.strips, layout.byte_count)
     == picture.saved(Saving { ..saving, rows: 30, padding: 0 }).body
 }
