@@ -4,7 +4,10 @@ import io
 import system
 import ./header
 import ./notes
+import ./pairs { Threshold }
 import ./pgm
+import ./tiff
+import ./tiff_notes
 
 // No file is replaced or removed.
 claim never uses files except [files.read, io.save_new]
@@ -18,7 +21,7 @@ claim never uses Stdout except [cli.read, cli.report, io.write_stdout]
 data Options { command: Command }
 
 type Command =
-  | embed(picture: cli.File, marked: cli.File, Embed)  // write a marked copy of a PGM picture
+  | embed(picture: cli.File, marked: cli.File, Embed)  // write a marked copy of a PGM or TIFF
   | extract(marked: cli.File, Extract)                 // print a marked picture's note
 
 data Embed {
@@ -45,19 +48,13 @@ fn embed(picture: cli.File, marked: cli.File, options: Embed) {
   claim before io.save_new(_, saved) {
     last read_note returned note
       and last read(picture) returned file
-      and last pgm.find_raster(file) returned raster
-      and raster.is_all_that_differs(saved, file)
-      and notes.is_marked(
-        saved[raster.start..raster.end],
-        file[raster.start..raster.end],
-        raster.shape,
-        note,
-      )
+      and (tiff.has_signature(file) or is_marked_pgm(saved, file, note))
   }
 
   // Whatever marking did to the pixels, they'll be found in the same place and shape.
   claim before io.save_new(_, saved) {
-    last read(picture) returned file and pgm.find_raster(saved) == pgm.find_raster(file)
+    last read(picture) returned file
+      and (tiff.has_signature(file) or pgm.find_raster(saved) == pgm.find_raster(file))
   }
 
   // It goes under the name that was given, and a run that succeeds has saved it.
@@ -66,38 +63,62 @@ fn embed(picture: cli.File, marked: cli.File, options: Embed) {
 
   note = read_note(options)
   var file = read(picture)
-  spec original = file
-  raster = find_raster(picture, file)
-  threshold = notes.embed(edit file[raster.start..raster.end], raster.shape, note) catch refusal {
-    fail Failure.refused("the note won't fit: {describe_room(note.size, refusal.room)}")
+  threshold = mark(picture, edit file, note) catch notes.WontFit { room } {
+    fail Failure.refused("the note won't fit: {describe_room(note.size, room)}")
   }
 
-  proof pgm.pixels_decide_nothing(original, file)
   save(marked, file)
   print("embedded {note.size.with_noun("byte", "bytes")} at threshold {threshold}\n")
+}
+
+fn mark(name: cli.File, edit file: [u8], note: [u8]) -> Threshold {
+  if tiff.has_signature(file) {
+    return tiff_notes.embed(edit file, find_layout(name, file), note)
+  }
+
+  raster = find_raster(name, file)
+  threshold = notes.embed(edit file[raster.start..raster.end], raster.shape, note)
+  proof pgm.pixels_decide_nothing(old file, file)
+  threshold
+}
+
+spec fn is_marked_pgm(marked: [u8], original: [u8], note: [u8]) -> Bool {
+  pgm.find_raster(original) returns raster
+    and raster.is_all_that_differs(marked, original)
+    and notes.is_marked(
+      marked[raster.start..raster.end],
+      original[raster.start..raster.end],
+      raster.shape,
+      note,
+    )
 }
 
 fn extract(marked: cli.File, options: Extract) {
   // Nothing is written or printed unless a note came out, which takes a matching checksum.
   claim before io.save_new(_, _) { notes.extract returned _ }
-  claim before io.write_stdout(printed) { last notes.extract returned note and printed == note }
+  claim before io.write_stdout(printed) {
+    (last notes.extract<u8> returned shallow and printed == shallow)
+      or (last notes.extract<u16> returned deep and printed == deep)
+  }
 
   // The note is taken from the pixels of the picture that was read, and checked against its shape.
   claim before notes.extract<u8>(pixels, shape) {
     last read(marked) returned file
-      and last pgm.find_raster(file) returned raster
-      and file.slice(raster.start, raster.end) == pixels
-      and shape == raster.shape
+      and (tiff.has_signature(file)
+        or (last pgm.find_raster(file) returned raster
+          and file.slice(raster.start, raster.end) == pixels
+          and shape == raster.shape))
   }
 
   // What's written is the picture that was read, with the pixels that were restored.
   claim before io.save_new(_, saved) {
     last read(marked) returned file
-      and last pgm.find_raster(file) returned raster
-      and raster.is_all_that_differs(saved, file)
-      and any notes.extract<u8>(restored, _) returned _ {
-        saved[raster.start..raster.end] == restored
-      }
+      and (tiff.has_signature(file)
+        or (last pgm.find_raster(file) returned raster
+          and raster.is_all_that_differs(saved, file)
+          and any notes.extract<u8>(restored, _) returned _ {
+            saved[raster.start..raster.end] == restored
+          }))
   }
 
   // If a picture has enough pixels for a note, nothing else decides whether it's refused.
@@ -108,14 +129,12 @@ fn extract(marked: cli.File, options: Extract) {
   }
 
   // A run that succeeds has printed the note once, and saved the original where it was asked to.
-  claim if succeeds { last notes.extract returned note and io.printed() == note }
+  claim if succeeds { last unmark returned note and io.printed() == note }
   claim before io.save_new(path, _) { options.restore is some(name) and path == name.path() }
   claim if succeeds and options.restore is not none { io.save_new returned _ }
 
   var file = read(marked)
-  if has_impossible_shape(file) { fail altered(marked) }
-  raster = find_raster(marked, file)
-  note = notes.extract(edit file[raster.start..raster.end], raster.shape) catch reason {
+  note = unmark(marked, edit file) catch notes.Unreadable(reason) {
     fail match reason {
       :no_note => Failure.refused("{marked}: it holds no note")
       :damaged => altered(marked)
@@ -126,7 +145,17 @@ fn extract(marked: cli.File, options: Extract) {
   print(note)
 }
 
-// Whether a picture that was marked with its shape now has one that leaves no checksum to test,
+fn unmark(name: cli.File, edit file: [u8]) -> List<u8> {
+  if tiff.has_signature(file) {
+    return tiff_notes.extract(edit file, find_layout(name, file))
+  }
+
+  if has_impossible_shape(file) { fail altered(name) }
+  raster = find_raster(name, file)
+  notes.extract(edit file[raster.start..raster.end], raster.shape)
+}
+
+// Whether a PGM that was marked with its shape now has one that leaves no checksum to test,
 // since it has more pixels than the file does, or too few for a note's header.
 fn has_impossible_shape(file: [u8]) -> Bool {
   start = pgm.find_start(file) else return false
@@ -163,6 +192,10 @@ fn read_note(options: Embed) -> List<u8> {
 
 fn find_raster(name: cli.File, file: [u8]) -> pgm.Raster {
   pgm.find_raster(file) catch problem { fail Failure.bad_input("{name}: {problem.message}") }
+}
+
+fn find_layout(name: cli.File, file: [u8]) -> tiff.Layout {
+  tiff.find_layout(file) catch problem { fail Failure.bad_input("{name}: {problem}") }
 }
 
 fn read(name: cli.File) -> List<u8> {

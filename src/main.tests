@@ -2,6 +2,7 @@
 import server/scenarios {
   CommandResult, check_all_or_nothing, check_concurrent, read_file_bytes, run_command, write_file,
 }
+import ./drafts { Draft, Picture, Saving }
 
 // A gentle slope, with a comment before it and a stray byte after it. It has room for 36 bytes.
 fn photograph() -> List<u8> {
@@ -208,7 +209,8 @@ test "no file is overwritten" with scenarios {
 test "bad input and bad options exit with 2" with scenarios {
   with_tool(() => {
     write_file("a.txt", "hello")
-    expect run_command("extract a.txt") == failed(2, "a.txt: it isn't a binary PGM picture (P5)")
+    expect run_command("extract a.txt")
+      == failed(2, "a.txt: it isn't a binary PGM picture (P5) or a TIFF")
     expect run_command("extract x") == failed(2, "x: no such file or folder")
     expect run_command("embed dig.pgm out --note-file x") == failed(2, "x: no such file or folder")
     for options in ["", "--note x --note-file a.txt"] {
@@ -258,4 +260,129 @@ test "whatever fails, the new file is whole or absent" with scenarios {
 test "two commands that write one name act as if one ran after the other" with scenarios {
   other = each(Writer.second_note, Writer.restore)
   with_marked_picture(() => check_concurrent(Writer.first_note.arguments, other.arguments))
+}
+
+// TIFF
+
+// The slope of `photograph`, which in 16 bits crosses 256.
+fn slope(bits: Int) -> Picture {
+  darkest = if bits == 8 { 60 } else { 200 }
+  Picture { width: 40, bits, levels: List.filled_by(40 * 24, at => darkest + at / 8) }
+}
+
+fn contents(name: Str) -> List<u8> { read_file_bytes(name) else panic("it was just written") }
+
+test "a TIFF is known by its first bytes, has the same room, and comes back" (saving: Saving)
+    with scenarios {
+  original = concat([slope(each(8, 16)).saved(saving).bytes(), "a thumbnail"])
+  with_tool(() => {
+    write_file("scan.pgm", original)
+    expect run_command("embed scan.pgm marked --note {"x".repeat(37)}")
+      == failed(1, "the note won't fit: it has 37 bytes, and this picture has room for 36")
+    expect run_command("extract scan.pgm") == failed(1, "scan.pgm: it holds no note")
+    expect run_command("embed scan.pgm marked --note 'SF 1042'")
+      == CommandResult { stdout: "embedded 7 bytes at threshold 1\n" }
+    expect run_command("extract marked --restore back") == CommandResult { stdout: "SF 1042" }
+    expect contents("back") == original
+  })
+}
+
+fn picture_in(file: [u8]) -> Picture {
+  raster = pgm.find_raster(file)
+  levels = file[raster.start..raster.end].map(pixel => Int(pixel))
+  Picture { width: raster.shape.width, bits: 8, levels }
+}
+
+test "a TIFF is marked as its PGM is, so a note survives going from one to the other" (
+  saving: Saving,
+) with scenarios {
+  original = picture_in(photograph()).saved(saving).bytes()
+  with_marked_picture(() => {
+    write_file("dig.tif", original)
+    expect run_command("embed dig.tif marked.tif --note x").exit_code == 0
+    expect contents("marked.tif") == picture_in(contents("marked.pgm")).saved(saving).bytes()
+  })
+}
+
+test "an earlier version's picture is still read as a TIFF" (saving: Saving) with scenarios {
+  with_tool(() => {
+    write_file("old.tif", picture_in(old_picture).saved(saving).bytes())
+    expect run_command("extract old.tif") == CommandResult { stdout: "SF 1042, trench 4" }
+  })
+}
+
+// Marks a picture in one strip, and returns it as a draft whose tags can be edited.
+fn marked_draft(bits: Int, saving: Saving) -> Draft {
+  draft = slope(bits).saved(saving)
+  write_file("dig.tif", draft.bytes())
+  expect run_command("embed dig.tif marked.tif --note x").exit_code == 0
+  Draft { ..draft, body: contents("marked.tif")[8..draft.directory_start()] }
+}
+
+test "a cataloguer's edits to other tags keep the note, and are kept" with scenarios {
+  bits = each(8, 16)
+  with_tool(() => {
+    write_file("edited", marked_draft(bits, Saving {}).without(270).setting(274, [6]).bytes())
+    expect run_command("extract edited --restore back") == CommandResult { stdout: "x" }
+    expect contents("back") == slope(bits).saved().without(270).setting(274, [6]).bytes()
+  })
+}
+
+test "a new shape, depth or black gives no note and no file" with scenarios {
+  altered = failed(1, "edited: it has been altered since it was marked")
+  no_note = failed(1, "edited: it holds no note")
+  too_short = failed(2, "edited: this TIFF is damaged: a strip is too short for its rows")
+  (width, height, bits, photometric, expected) = each(
+    (48, 20, 16, 1, altered),
+    (40, 23, 16, 1, altered),
+    (39, 24, 16, 1, altered),
+    (40, 3, 16, 1, no_note),
+    (40, 25, 16, 1, too_short),
+    (40, 24, 8, 1, no_note),
+    (80, 24, 8, 1, no_note),
+    (40, 24, 16, 0, no_note),
+  )
+  saving = Saving { is_big_endian: each(false, true) }
+  with_tool(() => {
+    draft = marked_draft(16, saving).setting(256, [width]).setting(257, [height])
+    write_file("edited", draft.setting(258, [bits]).setting(262, [photometric]).bytes())
+    expect run_command("extract edited --restore back") == expected
+    expect read_file_bytes("back") is none
+  })
+}
+
+test "an 8-bit TIFF that's relabelled as 16 bits gives no note" with scenarios {
+  with_tool(() => {
+    write_file("edited", marked_draft(8, Saving {}).setting(256, [20]).setting(258, [16]).bytes())
+    expect run_command("extract edited") == failed(1, "edited: it holds no note")
+  })
+}
+
+test "a TIFF that's refused says why, and nothing is written" with scenarios {
+  sound = slope(16).saved()
+  (file, message) = each(
+    (copy "MM\0+".bytes, "isn't supported: it's a BigTIFF"),
+    (
+      sound.setting(259, [5]).setting(322, [16]).bytes(),
+      "isn't supported: it's compressed; it's tiled",
+    ),
+    (
+      sound.setting(262, [3]).bytes(),
+      "isn't supported: it's in color, or otherwise isn't plain grayscale",
+    ),
+    (
+      sound.setting(258, [12]).bytes(),
+      "isn't supported: its samples aren't unsigned whole numbers of 8 or 16 bits",
+    ),
+    (sound.without(256).bytes(), "is damaged: its ImageWidth tag is missing"),
+    (copy "II*\0".bytes, "is damaged: its first directory is missing or cut off"),
+  )
+  with_tool(() => {
+    write_file("a.tif", file)
+    for arguments in ["embed a.tif out --note x", "extract a.tif --restore out"] {
+      expect run_command(arguments) == failed(2, "a.tif: this TIFF {message}")
+    }
+
+    expect read_file_bytes("out") is none
+  })
 }

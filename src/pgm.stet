@@ -17,7 +17,7 @@ pub spec fn Raster.is_all_that_differs(self, a: [u8], b: [u8]) -> Bool {
 }
 
 pub table Problem | message: LogLine {
-  not_pgm         | "it isn't a binary PGM picture (P5)"
+  not_pgm         | "it isn't a binary PGM picture (P5) or a TIFF"
   bad_header      | "its PGM header is damaged"
   not_8_bit       | "only 8-bit pictures, with 255 as white, are supported"
   truncated       | "it has fewer pixels than its header says"
