@@ -386,3 +386,46 @@ test "a TIFF that's refused says why, and nothing is written" with scenarios {
     expect read_file_bytes("out") is none
   })
 }
+
+// These came from the archive. Don't regenerate them.
+const archive = embed "../test/samples/tiff/"
+
+fn with_archive(scene: fn()) {
+  with_tool(() => {
+    for (name, file) in archive { write_file(name, file) }
+    scene()
+  })
+}
+
+test "the archive's pictures take a note and come back, in 8 and 16 bits" with scenarios {
+  (name, note, report) = each(
+    ("dig.tif", "SF 1042, rim", "embedded 12 bytes at threshold 2\n"),
+    ("scan.tif", "SF 1043, coin", "embedded 13 bytes at threshold 6\n"),
+  )
+  with_archive(() => {
+    expect run_command("embed {name} marked --note '{note}'") == CommandResult { stdout: report }
+    expect run_command("extract marked --restore back") == CommandResult { stdout: note }
+    expect contents("back") == contents(name)
+  })
+}
+
+test "the archive's converted picture gives its note, and its turned one doesn't" with scenarios {
+  with_archive(() => {
+    expect run_command("extract converted.tif --restore back.tif")
+      == CommandResult { stdout: "SF 77" }
+    expect run_command("embed back.tif again.tif --note 'SF 77'").exit_code == 0
+    expect contents("again.tif") == contents("converted.tif")
+
+    expect run_command("extract turned.tif")
+      == failed(1, "turned.tif: it has been altered since it was marked")
+  })
+}
+
+test "the archive's overlapping and compressed pictures are refused" with scenarios {
+  (name, word) = each(("lapped.tif", "damaged"), ("lzw.tif", "compressed"))
+  with_archive(() => {
+    outcome = run_command("embed {name} marked.tif --note 'SF 9'")
+    expect outcome.exit_code == 2 and outcome.stdout == "" and outcome.stderr.contains(word)
+    expect read_file_bytes("marked.tif") is none
+  })
+}
