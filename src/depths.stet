@@ -53,10 +53,21 @@ u16 is Pixel {
 
   // It goes a piece at a time, so that it needs no copy of the picture.
   fn crc32(sum: u32, pixels: [u16]) -> u32 {
+    spec all = u16.bytes_of(pixels)
+    proof crc.crc32_of_concatenation(sum, [], [])
     var so_far = sum, done: Size = 0, bytes = [u8(0); 2 * piece_size]
     while done < pixels.size {
+      invariant done <= pixels.size and so_far == crc.crc32_of(sum, all[..2 * done])
+
       count = min(piece_size, pixels.size - done)
-      for at in 0..count { bytes.store_le16(2 * at, pixels[done + at]) }
+      for at in 0..count {
+        invariant every k in 0..2 * at { bytes[k] == all[2 * done + k] }
+
+        bytes.store_le16(2 * at, pixels[done + at])
+      }
+
+      prove all[..2 * done] + bytes[..2 * count] == all[..2 * (done + count)]
+      proof crc.crc32_of_concatenation(sum, all[..2 * done], bytes[..2 * count])
       so_far = crc.crc32(so_far, bytes[..2 * count])
       done += count
     }

@@ -33,6 +33,8 @@ pub data Directory { order: Order, span: Span, entries: List<Entry>, file_size: 
 
 // Returns none if the directory isn't between the header and the file's end.
 pub fn read(file: [u8]) -> Directory? {
+  claim if result is some(directory) { directory.file_size == file.size }
+
   if file.size < header_size { return none }
   order: Order = if file[0] == 'M' { :big_endian } else { :little_endian }
   start: Size = order.load_u32(file, 4)
@@ -77,7 +79,17 @@ pub fn Entry.numbers(self, order: Order) -> List<u32>? {
 
 // Where the header, the directory and its tags' values are.
 pub fn Directory.spans(self) -> List<Span> {
+  claim result.has(Span { start: 0, end: header_size }) and result.has(@span)
+  claim every entry in @entries { result.has(entry.span) }
+
   var all = @entries.map(entry => entry.span)
   all.extend([Span { start: 0, end: header_size }, @span])
   all
+}
+
+// Those spans are all that's read.
+pub proof fn other_bytes_decide_nothing(a: [u8], b: [u8]) {
+  claim if read(a) is some(directory) {
+    if spans.agree_on(directory.spans(), a, b) { identical(read(b), read(a)) and a[..4] == b[..4] }
+  }
 }

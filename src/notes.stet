@@ -92,18 +92,18 @@ spec fn fits<P: Pixel>(pixels: [P], threshold: Threshold, note_size: Int) -> Boo
     and counting.has_room(pixels[header.pixel_count..], threshold, header.byte_count + note_size)
 }
 
-spec fn fits_at_all<P: Pixel>(pixels: [P], note_size: Int) -> Bool {
+pub spec fn fits_at_all<P: Pixel>(pixels: [P], note_size: Int) -> Bool {
   any threshold in thresholds { fits(pixels, threshold, note_size) }
 }
 
-spec fn is_gentlest<P: Pixel>(chosen: Threshold, pixels: [P], note_size: Int) -> Bool {
+pub spec fn is_gentlest<P: Pixel>(chosen: Threshold, pixels: [P], note_size: Int) -> Bool {
   thresholds.has(chosen) and fits(pixels, chosen, note_size) and every threshold in thresholds {
     if threshold < chosen { not fits(pixels, threshold, note_size) }
   }
 }
 
 // Whether every note up to this size fits, and no larger one does.
-spec fn is_room<P: Pixel>(room: Size?, pixels: [P]) -> Bool {
+pub spec fn is_room<P: Pixel>(room: Size?, pixels: [P]) -> Bool {
   every size: Size {
     fits_at_all(pixels, size) == (room is some(most) and size <= most)
   }

@@ -21,6 +21,15 @@ pub data Layout {
   byte_count: Size,
 }
 
+// Whether the strips are in a file of this size, don't overlap, and hold just the shape's pixels.
+pub spec fn Layout.is_sound(self, file_size: Int) -> Bool {
+  spans.are_within(@strips, file_size)
+    and spans.are_disjoint(@strips)
+    and spans.total_size(@strips) == @byte_count
+    and 0 < @byte_count <= file_size
+    and @byte_count == @shape.width * @shape.height * @depth.pixel_size
+}
+
 // The tags that are needed, with their defaults in TIFF 6.0.
 pub table Tag    | code: u16 | title: Str                  | if_missing: u32? {
   width          | 256       | "ImageWidth"                | none
@@ -88,12 +97,25 @@ fn is_big(file: [u8]) -> Bool { file.starts_with("II+\0") or file.starts_with("M
 
 // The file has a TIFF's signature.
 pub fn find_layout(file: [u8]) -> Layout fails Unsupported | Damage {
+  claim if succeeds { result.is_sound(file.size) }
+
+  // No pixel shares a byte with the header, the first directory or the value of one of its tags.
+  claim if succeeds {
+    directories.read(file) is some(directory)
+      and spans.are_clear_of(result.strips, directory.spans())
+  }
+
+  claim terminates
+
   if is_big(file) { fail Unsupported { features: [:big_tiff] } }
   layout_of(directories.read(file) else fail Damage.bad_directory)
 }
 
 // This isn't given the file, so it can't depend on the pixels.
 fn layout_of(directory: Directory) -> Layout fails Unsupported | Damage {
+  claim if succeeds { result.is_sound(directory.file_size) }
+  claim if succeeds { spans.are_clear_of(result.strips, directory.spans()) }
+
   features = unsupported_features(directory)
   if not features.is_empty() { fail Unsupported { features } }
 
@@ -143,12 +165,20 @@ fn reverses_bits(entry: directories.Entry, order: Order) -> Bool {
 
 // Each strip has `full_size` bytes of pixels, except that the last has whatever is left.
 fn find_strips(directory: Directory, full_size: Size, byte_count: Size) -> List<Span> fails Damage {
+  require full_size > 0
+  claim if succeeds { spans.total_size(result) == byte_count }
+  claim if succeeds {
+    every strip in result { strip.start < strip.end <= directory.file_size }
+  }
+
   (offsets, sizes) = (needed(directory, :strip_offsets), needed(directory, :strip_sizes))
   count = byte_count.ceil_div(full_size)
   if offsets.size != count or sizes.size != count { fail :wrong_strip_count }
 
   var strips = List<Span>()
   for index, offset in offsets {
+    invariant spans.total_size(strips) == min(index * full_size, byte_count)
+
     size = min(full_size, byte_count - index * full_size)
     if sizes[index] < size { fail :short_strip }
     if offset + size > directory.file_size { fail :truncated }
@@ -182,7 +212,20 @@ fn number(directory: Directory, tag: Tag) -> u32 fails Damage {
 }
 
 fn positive(directory: Directory, tag: Tag) -> u32 fails Damage {
+  claim if succeeds { result > 0 }
+
   value = number(directory, tag)
   if value == 0 { fail :bad_value(tag) }
   value
+}
+
+// Marking changes the pixels, and extraction has to find them in the same place and shape.
+pub proof fn pixels_decide_nothing(file: [u8], changed: [u8]) {
+  claim if find_layout(file) returns layout {
+    if spans.are_all_that_differs(layout.strips, changed, file) {
+      find_layout(changed) == layout and has_signature(changed) == has_signature(file)
+    }
+  }
+
+  directories.other_bytes_decide_nothing(file, changed)
 }
