@@ -2,6 +2,8 @@
 // terms of these operations, and each depth keeps vector lanes of its own width.
 import crc
 
+const piece_size = 4096
+
 pub trait Pixel: Plain + Ordered {
   black() -> Self
   white() -> Self
@@ -53,6 +55,8 @@ u16 is Pixel {
 
   // It goes a piece at a time, so that it needs no copy of the picture.
   fn crc32(sum: u32, pixels: [u16]) -> u32 {
+    claim result == crc.crc32_of(sum, u16.bytes_of(pixels))
+
     spec all = u16.bytes_of(pixels)
     proof crc.crc32_of_concatenation(sum, [], [])
     var so_far = sum, done: Size = 0, bytes = [u8(0); 2 * piece_size]
@@ -76,4 +80,5 @@ u16 is Pixel {
   }
 }
 
-const piece_size = 4096
+// Other claims speak of black and white by these names.
+claim u8.black() == 0 and u8.white() == 255 and u16.black() == 0 and u16.white() == 65_535

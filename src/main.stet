@@ -48,13 +48,12 @@ fn embed(picture: cli.File, marked: cli.File, options: Embed) {
   claim before io.save_new(_, saved) {
     last read_note returned note
       and last read(picture) returned file
-      and (tiff.has_signature(file) or is_marked_pgm(saved, file, note))
+      and is_marked(saved, file, note)
   }
 
   // Whatever marking did to the pixels, they'll be found in the same place and shape.
   claim before io.save_new(_, saved) {
-    last read(picture) returned file
-      and (tiff.has_signature(file) or pgm.find_raster(saved) == pgm.find_raster(file))
+    last read(picture) returned file and is_read_alike(saved, file)
   }
 
   // It goes under the name that was given, and a run that succeeds has saved it.
@@ -72,8 +71,14 @@ fn embed(picture: cli.File, marked: cli.File, options: Embed) {
 }
 
 fn mark(name: cli.File, edit file: [u8], note: [u8]) -> Threshold {
+  claim if succeeds {
+    is_marked(file, old file, note) and is_read_alike(file, old file)
+  }
+
   if tiff.has_signature(file) {
-    return tiff_notes.embed(edit file, find_layout(name, file), note)
+    threshold = tiff_notes.embed(edit file, find_layout(name, file), note)
+    proof tiff.pixels_decide_nothing(old file, file)
+    return threshold
   }
 
   raster = find_raster(name, file)
@@ -82,7 +87,24 @@ fn mark(name: cli.File, edit file: [u8], note: [u8]) -> Threshold {
   threshold
 }
 
-spec fn is_marked_pgm(marked: [u8], original: [u8], note: [u8]) -> Bool {
+spec fn is_read_alike(a: [u8], b: [u8]) -> Bool {
+  require a.size <= Size.max_items(), b.size <= Size.max_items()
+
+  tiff.has_signature(a) == tiff.has_signature(b)
+    and if tiff.has_signature(b) {
+      tiff.find_layout(a) returns found and tiff.find_layout(b) returns layout and found == layout
+    } else {
+      pgm.find_raster(a) returns found and pgm.find_raster(b) returns raster and found == raster
+    }
+}
+
+// Whether the marked file is the original, with this note in its pixels and no other change.
+spec fn is_marked(marked: [u8], original: [u8], note: [u8]) -> Bool {
+  if tiff.has_signature(original) {
+    return tiff.find_layout(original) returns layout
+      and tiff_notes.is_marked(marked, original, layout, note)
+  }
+
   pgm.find_raster(original) returns raster
     and raster.is_all_that_differs(marked, original)
     and notes.is_marked(
@@ -97,11 +119,15 @@ fn extract(marked: cli.File, options: Extract) {
   // Nothing is written or printed unless a note came out, which takes a matching checksum.
   claim before io.save_new(_, _) { notes.extract returned _ }
   claim before io.write_stdout(printed) {
-    (last notes.extract<u8> returned shallow and printed == shallow)
-      or (last notes.extract<u16> returned deep and printed == deep)
+    last read(marked) returned file
+      and if tiff.has_signature(file) {
+        last tiff_notes.extract returned note and printed == note
+      } else {
+        last notes.extract<u8> returned note and printed == note
+      }
   }
 
-  // The note is taken from the pixels of the picture that was read, and checked against its shape.
+  // The note is taken from the pixels of the PGM that was read, and checked against its shape.
   claim before notes.extract<u8>(pixels, shape) {
     last read(marked) returned file
       and (tiff.has_signature(file)
@@ -110,7 +136,7 @@ fn extract(marked: cli.File, options: Extract) {
           and shape == raster.shape))
   }
 
-  // What's written is the picture that was read, with the pixels that were restored.
+  // What's written is the PGM that was read, with the pixels that were restored.
   claim before io.save_new(_, saved) {
     last read(marked) returned file
       and (tiff.has_signature(file)
@@ -121,7 +147,23 @@ fn extract(marked: cli.File, options: Extract) {
           }))
   }
 
-  // If a picture has enough pixels for a note, nothing else decides whether it's refused.
+  // The same goes for a TIFF, whose pixels `tiff_notes.extract` finds and puts back.
+  claim before tiff_notes.extract(bytes, layout) {
+    last read(marked) returned file and bytes == file and tiff.find_layout(file) == layout
+  }
+
+  claim before io.save_new(_, saved) {
+    last read(marked) returned file
+      and if tiff.has_signature(file) {
+        any tiff_notes.extract(restored, _) returned _ { saved == restored }
+      }
+  }
+
+  claim after read(_) returned file {
+    if tiff.has_signature(file) and tiff.find_layout(file) returns _ { tiff_notes.extract called }
+  }
+
+  // If a PGM has enough pixels for a note, nothing else decides whether it's refused.
   claim after read(_) returned file {
     if pgm.find_raster(file) returns raster {
       if raster.end - raster.start >= header.pixel_count { notes.extract called }
