@@ -358,6 +358,18 @@ test "an 8-bit TIFF that's relabelled as 16 bits gives no note" with scenarios {
   })
 }
 
+test "an edit to a TIFF's last pixel gives no note and no file" with scenarios {
+  bits = each(8, 16)
+  with_tool(() => {
+    var draft = marked_draft(bits, Saving {})
+    draft.body[draft.body.size - 1] ^= 1
+    write_file("edited", draft.bytes())
+    expect run_command("extract edited --restore back")
+      == failed(1, "edited: it has been altered since it was marked")
+    expect read_file_bytes("back") is none
+  })
+}
+
 test "a TIFF that's refused says why, and nothing is written" with scenarios {
   sound = slope(16).saved()
   (file, message) = each(

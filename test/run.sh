@@ -63,6 +63,14 @@ cmp "$samples/sherd.pgm" sherd-pn2.pgm
 expect_exit 0 "$PROGRAM" embed sherd.pgm sherd-marked.pgm --note-file "$samples/sherd.txt"
 cmp "$samples/sherd-marked-pn2.pgm" sherd-marked.pgm
 
+# A separate implementation marked this 16-bit TIFF too. It's big-endian, with zero as white, and
+# has both kinds of flag. Don't regenerate it.
+expect_exit 0 "$PROGRAM" extract "$samples/deep-marked.tif" --restore deep.tif
+test "$(cat out)" = 'SF 1042'
+cmp "$samples/deep.tif" deep.tif
+expect_exit 0 "$PROGRAM" embed deep.tif deep-marked.tif --note 'SF 1042'
+cmp "$samples/deep-marked.tif" deep-marked.tif
+
 # A picture's shape is part of the evidence, so the same pixels in other rows are an edit.
 expect_exit 0 "$PROGRAM" embed "$samples/sherd.pgm" upright.pgm --note 'SF 1042'
 { printf 'P5\n48 72\n255\n'; tail -c 3456 upright.pgm; } > turned.pgm
