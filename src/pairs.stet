@@ -85,31 +85,31 @@ pub proof fn marking_is_reversible<P: Pixel>(pair: Pair<P>, threshold: Threshold
   claim marked.restored(threshold, marked.has_flag(threshold) and pair.is_stuck(threshold)) == pair
 }
 
-// Every small difference is put to use, unless it's close to black or white.
-proof fn small_differences_carry<P: Pixel>(pair: Pair<P>, threshold: Threshold) {
-  require is_midtone(pair, threshold)
-  claim pair.can_carry(threshold) == (-threshold <= difference(pair) < threshold)
+// Every small difference is put to use, unless it's close to black or white. Nothing calls this
+// lemma or the next, so they have to name the depths themselves.
+pub proof fn small_differences_carry(shallow: Pair<u8>, deep: Pair<u16>, threshold: Threshold) {
+  claim if is_midtone(shallow, threshold) {
+    shallow.can_carry(threshold) == is_small(shallow, threshold)
+  }
+
+  claim if is_midtone(deep, threshold) { deep.can_carry(threshold) == is_small(deep, threshold) }
 }
 
 // The claims about room count carriers and flags, so this says which pairs those are, at any
 // brightness, and without the code's tricks.
-proof fn carriers_and_flags<P: Pixel>(pair: Pair<P>, threshold: Threshold) {
-  spec is_usable = could_differ_by(pair, 3 * threshold)
-  spec could_move_twice = could_differ_by(pair, difference(pair).abs() + 2 * threshold)
-
-  claim pair.can_carry(threshold) == (is_usable and -threshold <= difference(pair) < threshold)
-  claim pair.needs_flag(threshold) == (is_usable and not could_move_twice)
+pub proof fn carriers_and_flags(shallow: Pair<u8>, deep: Pair<u16>, threshold: Threshold) {
+  claim has_right_role(shallow, threshold) and has_right_role(deep, threshold)
 }
 
-// A lemma is only proved at the depths that it's used at, and no other proof needs those two.
-pub proof fn at_both_depths(shallow: Pair<u8>, deep: Pair<u16>, threshold: Threshold) {
-  claim if shallow.can_carry(threshold) { difference(shallow).abs() <= threshold }
-  claim if deep.can_carry(threshold) { difference(deep).abs() <= threshold }
+spec fn has_right_role<P: Pixel>(pair: Pair<P>, threshold: Threshold) -> Bool {
+  is_usable = could_differ_by(pair, 3 * threshold)
+  could_move_twice = could_differ_by(pair, difference(pair).abs() + 2 * threshold)
+  pair.can_carry(threshold) == (is_usable and is_small(pair, threshold))
+    and pair.needs_flag(threshold) == (is_usable and not could_move_twice)
+}
 
-  carriers_and_flags(shallow, threshold)
-  carriers_and_flags(deep, threshold)
-  if is_midtone(shallow, threshold) { small_differences_carry(shallow, threshold) }
-  if is_midtone(deep, threshold) { small_differences_carry(deep, threshold) }
+spec fn is_small<P: Pixel>(pair: Pair<P>, threshold: Threshold) -> Bool {
+  -threshold <= difference(pair) < threshold
 }
 
 spec fn is_midtone<P: Pixel>(pair: Pair<P>, threshold: Threshold) -> Bool {
