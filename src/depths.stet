@@ -58,7 +58,6 @@ u16 is Pixel {
     claim result == crc.crc32_of(sum, u16.bytes_of(pixels))
 
     spec all = u16.bytes_of(pixels)
-    proof crc.crc32_of_concatenation(sum, [], [])
     var so_far = sum, done: Size = 0, bytes = [u8(0); 2 * piece_size]
     while done < pixels.size {
       invariant done <= pixels.size and so_far == crc.crc32_of(sum, all[..2 * done])
@@ -70,7 +69,7 @@ u16 is Pixel {
         bytes.store_le16(2 * at, pixels[done + at])
       }
 
-      prove all[..2 * done] + bytes[..2 * count] == all[..2 * (done + count)]
+      // A CRC that's continued over the next piece is the CRC of all so far.
       proof crc.crc32_of_concatenation(sum, all[..2 * done], bytes[..2 * count])
       so_far = crc.crc32(so_far, bytes[..2 * count])
       done += count

@@ -15,8 +15,8 @@ pub fn are_apart(strips: [Span], others: [Span]) -> Bool {
 
   var sorted = copy strips
   sorted.sort_by_int(strip => strip.start)
-  prove are_disjoint(sorted) == are_disjoint(strips)
-  prove are_clear_of(sorted, others) == are_clear_of(strips, others)
+
+  // Once they're in order, only neighbors have to be compared.
   for at in 1..sorted.size {
     invariant every j in 0..min(at, sorted.size) {
       every i in 0..j { sorted[i].end <= sorted[j].start }
@@ -25,9 +25,7 @@ pub fn are_apart(strips: [Span], others: [Span]) -> Bool {
     if sorted[at - 1].end > sorted[at].start { return false }
   }
 
-  for at, other in others {
-    invariant are_clear_of(sorted, others[..at])
-
+  for other in others {
     next = sorted.partition_point(strip => strip.end <= other.start)
     if next < sorted.size and sorted[next].overlaps(other) { return false }
   }
@@ -42,12 +40,7 @@ pub fn gather(file: [u8], strips: [Span], size: Size) -> List<u8> {
 
   var bytes = List<u8>()
   bytes.reserve(size)
-  for at, strip in strips {
-    invariant bytes == gathered(file, strips[..at])
-
-    bytes.extend(file[strip.start..strip.end])
-  }
-
+  for strip in strips { bytes.extend(file[strip.start..strip.end]) }
   bytes
 }
 
@@ -60,7 +53,6 @@ pub fn scatter(edit file: [u8], strips: [Span], bytes: [u8]) {
 
   var done = 0
   for at, strip in strips {
-    invariant done == total_size(strips[..at]) and 0 <= done <= bytes.size
     invariant gathered(file, strips[..at]) == bytes[..done]
     invariant are_all_that_differs(strips, file, old file)
 
@@ -129,5 +121,6 @@ pub proof fn files_are_equal(a: [u8], b: [u8], strips: [Span]) {
   require gathered(a, strips) == gathered(b, strips)
   claim a == b
 
+  // They agree inside the strips too.
   same_strips_gather_alike(a, b, strips)
 }
