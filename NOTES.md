@@ -41,8 +41,8 @@
 - An edit that only changes the spare bits after a note goes unreported, since the note and the
   original still come back exactly.
 - A TIFF's needed tags are those for its width, height, bits, compression, which end is black,
-  samples, sample format, strip offsets, strip sizes and rows to a strip. Each may be a BYTE, a SHORT
-  or a LONG. Another type is damage, as is an empty value, or 0 rows to a strip.
+  samples, sample format, strip offsets, strip sizes and rows to a strip. Each may be a BYTE, a
+  SHORT or a LONG. Another type is damage, as is an empty value, or 0 rows to a strip.
 - Any other tag may be repeated, out of order, of an unknown type, or point past the file's end. So
   may a strip's size, as long as its rows are in the file.
 - Only a TIFF's first directory is read. A further page that reuses the first one's strips shows the

@@ -11,7 +11,8 @@ Build it with `stet build`, which writes tmp/main. Then:
     SF 1042, trench 4
     $ cmp test/samples/sherd.pgm tmp/original.pgm
 
-- Pictures are 8-bit binary PGM files (P5). A restored file matches the original byte for byte.
+- Pictures are 8-bit binary PGM files (P5), or 8-bit or 16-bit TIFFs. A file's first bytes tell its
+  kind, and what's written is of the same kind. A restored file matches the original byte for byte.
 - `--note-file FILE` takes the note from a file, which may hold any bytes. `extract` prints exactly
   those bytes, with no newline added. Without `--restore`, it only prints the note.
 - An option that's given twice is refused, even with the same value. Put two finds in one note.
@@ -30,6 +31,22 @@ Build it with `stet build`, which writes tmp/main. Then:
 | 2 | A wrong or repeated option, or an input that can't be read or isn't a supported picture |
 | 3 | An output couldn't be written, or its name is taken |
 
+## TIFF
+
+- The first picture has to be uncompressed grayscale in strips, with one unsigned sample of 8 or 16
+  bits for each pixel. It may have either byte order, and zero as black or as white. Only its pixels
+  change, so tags, thumbnails and further pages are kept.
+- The note belongs to the picture, and survives any lossless saving at the same depth: other strips,
+  the other byte order, zero as white with the values inverted, or 8-bit PGM to TIFF and back.
+  `--restore` then writes that file, with the original pixels. Other tags, orientation among them,
+  can be edited.
+- Relabelling the depth, or which end is black, gives no note.
+- In 16 bits, a threshold counts steps of 1 in 65535. So a grainy 16-bit picture holds much less
+  than its 8-bit copy would, since few of its neighboring pixels are within 32 steps.
+- Any other TIFF exits with 2, and the message says why: "compressed", "color", "tiled", "BigTIFF"
+  or "bits". So does a "damaged" one, which includes pixels that share a byte with other pixels, the
+  header, the first directory or the value of one of its tags.
+
 ## How it works
 
 Neighboring pixels are paired. A pair whose difference is small has it doubled, which makes room for
@@ -41,12 +58,16 @@ holds nearly a byte for every 16 pixels. Pure black, pure white and pure noise h
 The format is described at the top of src/header.stet, src/notes.stet, src/sweeps.stet and
 src/pairs.stet. Vector shuffles split 32 pairs at a time (src/blocks.stet), and mask expansion deals
 the bits to them (src/dealing.stet). A 100-megapixel picture takes about 0.2 s either way, even with
-a 4.5 MB note, and is held in memory once.
+a 4.5 MB note, and a PGM is held in memory once.
+
+A TIFF's pixels are gathered from its strips as brightnesses, marked by the same code, and put back
+(src/tiff_notes.stet). With 100 megapixels of 16 bits and one row to a strip, that takes about 0.5
+s, and three times the file's size in memory.
 
 ## What's proved
 
-These hold for any pixels and any note, on the vector code that really runs. The claims are on
-`embed`, `extract` and `comes_back` in src/notes.stet.
+These hold for any pixels of 8 or 16 bits and any note, on the vector code that really runs. The
+claims are on `embed`, `extract` and `comes_back` in src/notes.stet.
 
 - If a note goes in, the marked pixels alone give back that exact note and every original pixel,
   in the shape that they were marked in. Pixels in the earlier format do so in any shape.
@@ -65,34 +86,48 @@ These hold for any pixels and any note, on the vector code that really runs. The
 - No pixels, however damaged or forged, can make embedding or extraction crash or hang, as long as
   there's enough memory.
 
-These are about files, and their claims are in src/main.stet and src/pgm.stet.
+These are about files, and their claims are in src/main.stet, src/pgm.stet, src/tiff.stet and
+src/tiff_notes.stet. A file's pixels are those that its reader found.
 
 - The only call that writes a file is one that creates a new one. After a refusal, or a failed
   extraction, no file is written.
 - The note that goes in is exactly the bytes after `--note`, or all that the note's file holds.
 - A file that's written is the one that was named and read, with its pixels marked or restored, and
   every other byte as it was. It goes under the name that was given for it.
-- The shape that's recorded or checked is the one that the PGM reader found.
+- The shape that's recorded or checked is the one that the reader found.
 - A command that succeeds has saved the file that was asked for. `extract` has then printed the note
   once, and nothing else, on standard output.
-- The pixels' values never decide where the PGM reader finds them, what width and height it gives,
-  or whether it accepts the file. So a marked file is read in the same place and shape.
-- No file can make the PGM reader crash or hang, or point it past the file's end.
+- The pixels' values never decide where a reader finds them, what width and height it gives, or
+  whether it accepts the file. So a marked file is read in the same place and shape.
+- If a TIFF takes a note, the marked file gives back that exact note and the original file, byte for
+  byte. Any TIFF with the same marked pixels, depth and shape gives the note and the original
+  pixels.
+- What's said above of the threshold, how far pixels move and the room holds of a TIFF's pixels.
+- In a TIFF that's accepted, no pixel shares a byte with another, the header, the first directory or
+  the value of one of its tags.
+- No file can make either reader crash or hang, or put pixels past the file's end. Nor can any TIFF
+  make marking or restoring crash or hang, as long as there's enough memory.
 
-The claims' words are defined in src/streams.stet, src/counting.stet, src/marking.stet and
-src/separators.stet, and src/reversal.stet says why marking can be undone. None of those is part of
-the built program. The proofs trust Stet's compiler and standard library.
+The claims' words are defined in src/streams.stet, src/counting.stet, src/marking.stet,
+src/separators.stet and the end of src/spans.stet, and src/reversal.stet says why marking can be
+undone. None of that is built into the program. The proofs trust Stet's compiler and standard
+library.
 
 ## What's only tested or checked
 
 - That the PGM reader takes a header to mean what the PGM format says is only tested. So is a run
   of both commands on whole files, up to 100 megapixels.
-- So is the rest of the command: reading its options, refusing repeated ones and passing them to
-  `embed` or `extract`, its messages and its exit codes.
+- That the TIFF reader takes a file to mean what TIFF 6.0 says is only tested, against a separate
+  writer. That covers which files it accepts, where their strips and tags' values are, the byte
+  order and which end is black. So it's only tested that saving a picture another way keeps its
+  note, and that relabelling its depth or its black doesn't.
+- The rest of the command is only tested: reading its options, refusing repeated ones and passing
+  them to `embed` or `extract`, its messages and its exit codes.
 - The claims about room take the list of thresholds from the code. It's tested against a plain
   version.
 - That old pictures stay readable is tested, since the proofs only compare this version with
-  itself. Each of the ten thresholds has a marked sample, and a fingerprint of every possible pair.
+  itself. Each of the ten thresholds has a marked sample, and a fingerprint of every possible 8-bit
+  pair. The 16-bit format has one marked sample.
 - Edited pixels, and a new shape with fewer or more pixels, are caught by checking the checksum on
   every extraction. That misses about one accident in four billion, and doesn't catch forgery.
 - That a crash, a full disk or a second run leaves no partial file under the output's name is tested
