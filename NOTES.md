@@ -1,9 +1,9 @@
 # Notes
 
 ## Open questions
-- Should a TIFF with FillOrder 2 be taken? The ticket doesn't check other tags, but this one tells
-  viewers to reverse the bits of each byte, so a marked lowest bit would show as a jump of half the
-  range. For now rule 2 wins, and such a file is refused (exit 2).
+- What should `--replace` do with a picture that was altered after it was marked? The ticket doesn't
+  say. Its note can't be taken out, and marking over it would bury the wrong number, against rules 5
+  and 9. For now it's refused as `extract` refuses it (exit 1). Plain `embed` still marks it.
 
 ## Rules that must always hold
 1. From the marked picture alone, I get back my exact note and every original pixel, whatever its
@@ -19,6 +19,8 @@
 7. Every picture that an earlier version marked still gives back its exact note and original.
 8. A marked TIFF differs from mine only in its first picture's pixels, and restoring it gives back
    my file byte for byte.
+9. A replaced note leaves no trace. The new file is byte for byte what I'd get by restoring the
+   picture and then marking that.
 
 ## Other rules
 - A new format needs a new signature.
@@ -38,6 +40,12 @@
   next run that saves NAME removes it.
 - A marked picture can be marked again. Extraction removes the latest note, and leaves the picture
   as it was before that one.
+- `embed --replace` takes out just the latest note, whichever version put it in, and marks what's
+  left in today's format, with its threshold and room. A picture with no note is simply marked.
+- A note that was taken out, even an empty one, gets a line such as `removed a note of 1,200 bytes`
+  before the "embedded" line. Neither is printed unless the new file was saved.
+- `--replace` finds a note only where `extract` would. So after an edit that leaves a picture holding
+  "no note", such as cropping its top, it's marked as it is, with no "removed" line.
 - An edit that only changes the spare bits after a note goes unreported, since the note and the
   original still come back exactly.
 - A TIFF's needed tags are those for its width, height, bits, compression, which end is black,
@@ -47,6 +55,7 @@
   may a strip's size, as long as its rows are in the file.
 - Only a TIFF's first directory is read. A further page that reuses the first one's strips shows the
   marked pixels too, until the file is restored.
+- A TIFF with FillOrder 2 is refused (exit 2), since viewers reverse the bits of each of its bytes.
 - A TIFF that's unsupported in several ways has them all named. Gray with an alpha channel counts as
   "color", and signed or floating-point samples as "bits".
 - A TIFF whose new width or height scrambles the first 128 pixels, or leaves fewer, is reported as
