@@ -27,6 +27,7 @@ type Command =
 data Embed {
   note: Text?,           // the note itself
   note_file: cli.File?,  // a file that holds the note
+  replace: Bool,         // first take out the picture's latest note, if it has one
 } where (note is none) != (note_file is none), "give either --note or --note-file"
 
 data Extract {
@@ -62,12 +63,29 @@ fn embed(picture: cli.File, marked: cli.File, options: Embed) {
 
   note = read_note(options)
   var file = read(picture)
+  removed = if options.replace { remove_note(picture, edit file) } else { none }
   threshold = mark(picture, edit file, note) catch notes.WontFit { room } {
     fail Failure.refused("the note won't fit: {describe_room(note.size, room)}")
   }
 
   save(marked, file)
+  if removed is some(size) {
+    print("removed a note of {size.with_noun("byte", "bytes")}\n")
+  }
+
   print("embedded {note.size.with_noun("byte", "bytes")} at threshold {threshold}\n")
+}
+
+// Restores the file as `extract` does, and returns the size of the note that it held, if any.
+fn remove_note(name: cli.File, edit file: [u8]) -> Size? {
+  note = unmark(name, edit file) catch notes.Unreadable(reason) {
+    match reason {
+      :no_note => return none
+      :damaged => fail altered(name)
+    }
+  }
+
+  note.size
 }
 
 fn mark(name: cli.File, edit file: [u8], note: [u8]) -> Threshold {
@@ -268,11 +286,21 @@ fn report_error(exit_code: u8, message: Str) -> u8 {
   io.report(exit_code, "picture-notes: {system.unquoted_line(message)}")
 }
 
-fn main() -> u8 {
-  options = cli.read<Options>("picture-notes", reject_repeats: true) catch e {
-    return cli.report(e)
+fn read_options() -> Options {
+  options = cli.read<Options>("picture-notes", reject_repeats: true)
+
+  // That lets a flag be repeated. Before any `--`, this word can't be a value or a file's name.
+  words = Env.args()
+  end = words.find_where(word => word == "--") else words.size
+  if words[..end].count(word => word == "--replace") > 1 {
+    fail cli.invalid("picture-notes", "--replace was given twice")
   }
 
+  options
+}
+
+fn main() -> u8 {
+  options = read_options() catch e { return cli.report(e) }
   run(options.command) catch failure {
     return match failure {
       :refused(message) => report_error(1, message)

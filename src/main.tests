@@ -3,6 +3,7 @@ import server/scenarios {
   CommandResult, check_all_or_nothing, check_concurrent, read_file_bytes, run_command, write_file,
 }
 import ./drafts { Draft, Picture, Saving }
+import ./samples { Scene, levels, noise }
 
 // A gentle slope, with a comment before it and a stray byte after it. It has room for 36 bytes.
 fn photograph() -> List<u8> {
@@ -226,6 +227,7 @@ test "an option that's given twice is refused by name, and nothing is written" w
     ("--note", "embed dig.pgm a.pgm --note 'SF 1042' --note 'SF 1043'"),
     ("--note", "embed --note=x dig.pgm a.pgm --note x"),
     ("--note-file", "embed dig.pgm a.pgm --note-file first --note-file second"),
+    ("--replace", "embed marked.pgm a.pgm --replace --note x --replace"),
     ("--restore", "extract marked.pgm --restore a.pgm --restore b.pgm"),
     ("--restore", "extract --restore=a.pgm marked.pgm --restore a.pgm"),
   )
@@ -242,6 +244,7 @@ test "an option that's given twice is refused by name, and nothing is written" w
 table Writer  | arguments: Str {
   first_note  | "embed dig.pgm out.pgm --note first"
   second_note | "embed dig.pgm out.pgm --note second"
+  replacement | "embed marked.pgm out.pgm --replace --note third"
   restore     | "extract marked.pgm --restore out.pgm"
 }
 
@@ -253,12 +256,12 @@ fn with_marked_picture(scene: fn()) {
 }
 
 test "whatever fails, the new file is whole or absent" with scenarios {
-  writer = each(Writer.first_note, Writer.restore)
+  writer = each(Writer.first_note, Writer.replacement, Writer.restore)
   with_marked_picture(() => check_all_or_nothing(writer.arguments))
 }
 
 test "two commands that write one name act as if one ran after the other" with scenarios {
-  other = each(Writer.second_note, Writer.restore)
+  other = each(Writer.second_note, Writer.replacement, Writer.restore)
   with_marked_picture(() => check_concurrent(Writer.first_note.arguments, other.arguments))
 }
 
@@ -386,12 +389,20 @@ test "a TIFF that's refused says why, and nothing is written" with scenarios {
       sound.setting(258, [12]).bytes(),
       "isn't supported: its samples aren't unsigned whole numbers of 8 or 16 bits",
     ),
+    (
+      sound.setting(266, [2]).bytes(),
+      "isn't supported: the bits in its bytes are reversed (FillOrder 2)",
+    ),
     (sound.without(256).bytes(), "is damaged: its ImageWidth tag is missing"),
     (copy "II*\0".bytes, "is damaged: its first directory is missing or cut off"),
   )
   with_tool(() => {
     write_file("a.tif", file)
-    for arguments in ["embed a.tif out --note x", "extract a.tif --restore out"] {
+    for arguments in [
+      "embed a.tif out --note x",
+      "embed a.tif out --note x --replace",
+      "extract a.tif --restore out",
+    ] {
       expect run_command(arguments) == failed(2, "a.tif: this TIFF {message}")
     }
 
@@ -439,5 +450,129 @@ test "the archive's overlapping and compressed pictures are refused" with scenar
     outcome = run_command("embed {name} marked.tif --note 'SF 9'")
     expect outcome.exit_code == 2 and outcome.stdout == "" and outcome.stderr.contains(word)
     expect read_file_bytes("marked.tif") is none
+  })
+}
+
+// Replacing a note
+
+fn replace_in(name: Str) -> CommandResult { run_command("embed {name} fixed --replace --note y") }
+
+test "a replaced note's size is reported, and the new one comes out with the original"
+    with scenarios {
+  (size, words) = each((0, "0 bytes"), (1, "1 byte"), (1200, "1,200 bytes"))
+  flat = concat(["P5 200 100 255\n", List.filled(200 * 100, u8(90))])
+  with_tool(() => {
+    write_file("flat.pgm", flat)
+    expect run_command("embed flat.pgm wrong --note '{"x".repeat(size)}'").exit_code == 0
+    expect replace_in("wrong")
+      == CommandResult { stdout: "removed a note of {words}\nembedded 1 byte at threshold 1\n" }
+    expect run_command("extract fixed --restore back") == CommandResult { stdout: "y" }
+    expect contents("back") == flat
+  })
+}
+
+// Returns the scene as a PGM, or as a TIFF of either depth, or none if it hasn't a whole row.
+fn file_of(scene: Scene, saving: Saving) -> List<u8>? {
+  kind = each("PGM", "8-bit TIFF", "16-bit TIFF")
+  bits = if kind == "16-bit TIFF" { 16 } else { 8 }
+  all = if bits == 8 { levels(scene.pixels()) } else { levels(scene.deep_pixels()) }
+  height = all.size / 33
+  if height == 0 { return none }
+  if kind == "PGM" { return concat(["P5 33 {height} 255\n", scene.pixels()]) }
+  Picture { width: 33, bits, levels: all[..33 * height] }.saved(saving).bytes()
+}
+
+type NoteSize = Int where 0 <= it <= 64
+type EarlierSizes = List<NoteSize> where it.size <= 2
+
+// The earlier notes go in first. Any of the notes may not fit.
+test "replacing gives what marking the picture before its latest note would" (
+  scene: Scene,
+  saving: Saving,
+  earlier: EarlierSizes,
+  size: NoteSize,
+) with scenarios {
+  original = file_of(scene, saving) else return
+  with_tool(() => {
+    var before = copy original, removed = ""
+    write_file("picture", original)
+    for at, earlier_size in earlier {
+      write_file("note", noise(u16(at), earlier_size))
+      if run_command("embed picture marked{at} --note-file note").exit_code == 1 { continue }
+      before = contents("picture")
+      removed = "removed a note of {earlier_size.with_noun("byte", "bytes")}\n"
+      write_file("picture", contents("marked{at}"))
+    }
+
+    write_file("before", before)
+    write_file("note", noise(scene.seed, size))
+    var expected = run_command("embed before expected --note-file note")
+    if expected.exit_code == 0 { expected.stdout = removed + expected.stdout }
+    expect run_command("embed picture fixed --note-file note --replace") == expected
+    expect read_file_bytes("fixed") == read_file_bytes("expected")
+  })
+}
+
+test "an earlier version's note is replaced by one in today's format" (saving: Saving)
+    with scenarios {
+  with_tool(() => {
+    write_file("old", each(copy old_picture, picture_in(old_picture).saved(saving).bytes()))
+    expect run_command("extract old --restore back").exit_code == 0
+    usual = run_command("embed back expected --note y").stdout
+    expect replace_in("old") == CommandResult { stdout: "removed a note of 17 bytes\n{usual}" }
+    expect contents("fixed") == contents("expected")
+  })
+}
+
+test "an altered picture's note can't be replaced, but it can be marked over" with scenarios {
+  with_marked_picture(() => {
+    marked = contents("marked.pgm")
+    var retouched = copy marked, draft = marked_draft(16, Saving {})
+    retouched[retouched.size - 2] += 1
+    draft.body[draft.body.size - 1] ^= 1
+    turned = concat(["P5 24 40 255\n", marked[pgm.find_raster(marked).start..]])
+    write_file("edited", each(retouched, turned, draft.bytes()))
+    expect replace_in("edited") == failed(1, "edited: it has been altered since it was marked")
+    expect read_file_bytes("fixed") is none
+    expect run_command("embed edited fixed --note y").exit_code == 0
+  })
+}
+
+test "replacing refuses a picture that's cut short as extracting does" with scenarios {
+  with_marked_picture(() => {
+    write_file("cut", contents("marked.pgm")[..500])
+    expect replace_in("cut") == failed(1, "cut: it has been altered since it was marked")
+    write_file("cut", photograph()[..500])
+    expect replace_in("cut") == failed(2, "cut: it has fewer pixels than its header says")
+    expect read_file_bytes("fixed") is none
+  })
+}
+
+test "replacing overwrites nothing, and then reports no removal" with scenarios {
+  with_marked_picture(() => {
+    marked = contents("marked.pgm")
+    expect run_command("embed marked.pgm marked.pgm --replace --note y")
+      == failed(3, "marked.pgm: it already exists")
+    expect contents("marked.pgm") == marked
+  })
+}
+
+test "--replace takes no value, and isn't for extract" with scenarios {
+  (arguments, message) = each(
+    ("embed marked.pgm out --note y --replace=true", "--replace doesn't take a value"),
+    ("extract marked.pgm --restore out --replace", "unknown option --replace"),
+  )
+  with_marked_picture(() => {
+    outcome = run_command(arguments)
+    expect outcome.exit_code == 2 and outcome.stdout == "" and outcome.stderr.contains(message)
+    expect read_file_bytes("out") is none
+  })
+}
+
+test "a note or a file that's called --replace doesn't count as the option" with scenarios {
+  with_marked_picture(() => {
+    expect run_command("embed --replace --note=--replace marked.pgm -- --replace")
+      == CommandResult { stdout: "removed a note of 1 byte\nembedded 9 bytes at threshold 1\n" }
+    expect run_command("extract -- --replace") == CommandResult { stdout: "--replace" }
   })
 }

@@ -109,7 +109,7 @@ pub spec fn is_room<P: Pixel>(room: Size?, pixels: [P]) -> Bool {
   }
 }
 
-// Returns the note, and restores the original pixels. After a failure, the pixels are of no use.
+// Returns the note, and restores the original pixels. After `:damaged`, they're of no use.
 pub fn extract<P: Pixel>(edit pixels: [P], shape: Shape) -> List<u8> fails Unreadable {
   // Whatever picture and note these pixels were made from, in either format, those are what come
   // back.
