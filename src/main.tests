@@ -576,3 +576,55 @@ test "a note or a file that's called --replace doesn't count as the option" with
     expect run_command("extract -- --replace") == CommandResult { stdout: "--replace" }
   })
 }
+
+// These came from the owner. Don't regenerate them.
+const corrections = embed "../test/samples/corrections/"
+
+fn with_corrections(scene: fn()) {
+  with_tool(() => {
+    for (name, file) in corrections { write_file(name, file) }
+    scene()
+  })
+}
+
+test "the owner's wrong number is replaced, and leaves no trace" with scenarios {
+  with_corrections(() => {
+    expect run_command("embed wrong.pgm right.pgm --replace --note 'SF 1042'")
+      == CommandResult { stdout: "removed a note of 36 bytes\nembedded 7 bytes at threshold 2\n" }
+    expect run_command("extract right.pgm --restore back.pgm")
+      == CommandResult { stdout: "SF 1042" }
+    expect run_command("embed back.pgm again.pgm --note 'SF 1042' --replace")
+      == CommandResult { stdout: "embedded 7 bytes at threshold 2\n" }
+    expect contents("again.pgm") == contents("right.pgm")
+  })
+}
+
+test "the owner's scan has the room that it had before its note" with scenarios {
+  with_corrections(() => {
+    expect run_command("embed scan.tif fixed.tif --replace --note-file long.txt")
+      == failed(1, "the note won't fit: it has 21 bytes, and this picture has room for 20")
+    expect run_command("embed scan.tif fixed.tif --replace --note 'SF 78, pin, trench 2'")
+      == CommandResult { stdout: "removed a note of 15 bytes\nembedded 20 bytes at threshold 32\n" }
+  })
+}
+
+test "the owner's old picture has its note replaced" with scenarios {
+  with_corrections(() => {
+    expect run_command("embed old.pgm new.pgm --replace --note 'SF 7'")
+      == CommandResult { stdout: "removed a note of 1 byte\nembedded 4 bytes at threshold 1\n" }
+  })
+}
+
+test "the owner's picture with two notes loses just the latest" with scenarios {
+  with_corrections(() => {
+    expect run_command("embed twice.pgm out.pgm --replace --note 'SF 19'")
+      == CommandResult { stdout: "removed a note of 5 bytes\nembedded 5 bytes at threshold 2\n" }
+    expect run_command("extract out.pgm --restore once.pgm") == CommandResult { stdout: "SF 19" }
+    expect run_command("extract twice.pgm --restore expected.pgm").exit_code == 0
+    expect contents("once.pgm") == contents("expected.pgm")
+    expect run_command("extract once.pgm").exit_code == 0
+
+    expect run_command("embed twice.pgm other.pgm --replace --replace --note 'SF 19'")
+      == failed(2, "--replace was given twice (see --help)")
+  })
+}

@@ -1,6 +1,6 @@
 #!/usr/bin/env python3
 # Runs a 100-megapixel picture through the built program, $PROGRAM, with a short note and with the
-# longest that fits, and prints the times.
+# longest that fits, replaces each, and prints the times.
 import os
 import random
 import re
@@ -52,6 +52,11 @@ def check_round_trip(note):
     assert read("back.pgm") == original
     os.remove("back.pgm")
 
+    report = run(0, "embed marked.pgm fixed.pgm --replace --note-file other").stdout
+    assert report == f"removed a note of {len(note):,} bytes\n".encode() + other_report
+    assert read("fixed.pgm") == read("other.pgm")
+    os.remove("fixed.pgm")
+
     turned = b"P5\n%d %d\n255\n" % (HEIGHT, WIDTH)
     write("marked.pgm", turned + read("marked.pgm")[len(turned) :])
     refused = run(1, "extract marked.pgm --restore back.pgm")
@@ -62,6 +67,8 @@ def check_round_trip(note):
 
 original = picture()
 write("dig.pgm", original)
+write("other", rng.randbytes(len(original) // 24))
+other_report = run(0, "embed dig.pgm other.pgm --note-file other").stdout
 check_round_trip(b"SF 1042")
 
 refusal = embed(1, bytes(len(original) // 8)).stderr.decode()

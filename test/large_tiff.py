@@ -85,8 +85,14 @@ def check(width, height, order, other_tags):
     assert marked[:8] == original[:8] and marked[end:] == original[end:]
     assert run(0, "extract marked.tif --restore back.tif").stdout == note
     assert read("back.tif") == original
-    os.remove("marked.tif")
     os.remove("back.tif")
+
+    # A note that fills the picture only fits again once it's been taken out.
+    report = run(0, "embed marked.tif fixed.tif --replace --note-file note").stdout
+    assert report.startswith(f"removed a note of {room:,} bytes\n".encode())
+    assert read("fixed.tif") == marked
+    os.remove("marked.tif")
+    os.remove("fixed.tif")
 
 
 check(11_650, 8_741, ">", 0)

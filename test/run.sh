@@ -71,6 +71,18 @@ cmp "$samples/deep.tif" deep.tif
 expect_exit 0 "$PROGRAM" embed deep.tif deep-marked.tif --note 'SF 1042'
 cmp "$samples/deep-marked.tif" deep-marked.tif
 
+# Replacing a note gives what marking the original would. The limits have to find the two files
+# wherever the flag stands.
+expect_exit 0 "$PROGRAM" embed --replace "$samples/sherd-marked.pgm" finds/renewed.pgm \
+  --note-file "$samples/sherd.txt"
+expect_text out 'removed a note of 78 bytes'
+cmp "$samples/sherd-marked-pn2.pgm" finds/renewed.pgm
+expect_exit 0 "$PROGRAM" embed "$samples/deep-marked.tif" --replace finds/renewed.tif \
+  --note 'SF 1042'
+cmp "$samples/deep-marked.tif" finds/renewed.tif
+expect_exit 2 "$PROGRAM" embed --replace --replace sherd.pgm twice.pgm --note x
+expect_text err '--replace was given twice'
+
 # A picture's shape is part of the evidence, so the same pixels in other rows are an edit.
 expect_exit 0 "$PROGRAM" embed "$samples/sherd.pgm" upright.pgm --note 'SF 1042'
 { printf 'P5\n48 72\n255\n'; tail -c 3456 upright.pgm; } > turned.pgm

@@ -1,0 +1,1 @@
+SF 78, pin, trench 2.

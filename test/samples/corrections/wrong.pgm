@@ -1,0 +1,4 @@
+P5
+40 24
+255
+HHFJIFIHJMKMJJKLNMLNMMNPNNONPPPPRRSRRSTTFHHHHHHJJHJHLLLNLLNNLLNLPPNRPRPRPRRPRTTTHHFHHFJHHJJJLLJLMLLMMNPNOOQNQQRSRRPQTUSUFIFIKHHHKKIMJNMMNLNOPMKQNRPPMSRRNTQTTTUUIIIHLILKMLMLMMNNMPPOMOOPRPMUQTTSPTSVTTTTLGIHJGLILJHNOLOKMMQLNROQNRNSPSTSSSUUTVSUKJGIHKHMHMKLONOLOMQPPNPPSPSORRURPVRRWSVSHKFMJHNGHNMJMMNOMLNOOPQMSPRQQPRTPTPVVVVWMHJMILHNLONKLPOOMQNNORPOOSUPTTSRRURTVWUVILIIKHHNINLKPLJRLPRQPQNPSPSRTPRTUTSUXWTVGKHIJINJLNNLMLPLMQOMLTPPSQQTSSUUSVTVWSTVMFHIHJKKHPNLJPOOQNRQMQPPOSSTQSQUSVURXRUWLHGOOJJNMPNMLNLPLRQQOTSROURSSSQWUSXRXXVVHLIJJNIOJNJPRKKQRQSNORPTRRPURRTRUTXUYXXVILLJJKLNIOPMONKSOMTOROUPPRSTSRVTXSWTSYVVGMLIOJNJMMLNPNPMNNPOORQSTPPVRTSUUSVUTXUWMMNJNMPLOPNQMOPROOPTPSRQRVTWWSTVTXWUXXWWMMMLLLOOLMNQMQNRRRPQUPPRWPURUVXWXTVYZUVZMIJKMNPKNNNMNQPPSMOQRUUOVUSTUVWSWVTVYXXVKINKMJOOKQQMOQQNROUNRQSQVRTRWRRXVUXUZYU[KKKMLLOMOMROPNQOPQQSSSVPTWVWTTWUT[YWU[YWJONMMOMOQMMQRPMUPQVQSQRTRWWTYTSYXWWVWYVXLNOKLMNQKSNQSMNRSSPROWUUWQTWTVUYSYWZ[WYYOLNKLMQKLSLRPPNUQSRUSRUQSTWSWTXWUWZU[VU]
