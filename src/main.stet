@@ -45,11 +45,53 @@ fn embed(picture: cli.File, marked: cli.File, options: Embed) {
   // Nothing is written unless the note went in.
   claim before io.save_new(_, _) { notes.embed returned _ }
 
-  // What's written is the picture that was read, with the note and its shape in its pixels.
+  // What's written is the picture that was read, less any note that was taken out, with the new
+  // note and its shape in its pixels.
   claim before io.save_new(_, saved) {
     last read_note returned note
       and last read(picture) returned file
-      and is_marked(saved, file, note)
+      and if options.replace and unmark returned _ {
+        any unmark(_, restored) returned _ { is_marked(saved, restored, note) }
+      } else {
+        is_marked(saved, file, note)
+      }
+  }
+
+  // Replacing is restoring once and then marking, with nothing in between. Only a picture that
+  // holds no note skips the first step.
+  claim unmark.calls.size <= 1 and mark.calls.size <= 1
+  claim before unmark(_, bytes) {
+    options.replace and last read(picture) returned file and bytes == file
+  }
+
+  claim before mark(_, bytes, _) {
+    last read(picture) returned file
+      and if options.replace and not (unmark failed notes.Unreadable.no_note) {
+        any unmark(_, restored) returned _ { bytes == restored }
+      } else {
+        bytes == file
+      }
+  }
+
+  claim before io.save_new(_, saved) {
+    any mark(_, bytes, _) returned _ { saved == bytes }
+  }
+
+  // It never marks over a note that failed its check, and doesn't refuse a picture for having none.
+  claim before mark(_, _, _) { notes.extract never failed notes.Unreadable.damaged }
+  claim after unmark failed notes.Unreadable.no_note { mark called }
+  claim after unmark returned _ { mark called }
+
+  // A replaced note leaves no trace: marking is given the file from before that note went in.
+  claim before mark(_, bytes, _) {
+    last read(picture) returned file
+      and if options.replace {
+        every original: List<u8> {
+          every wrong: List<u8> {
+            if is_marked(file, original, wrong) { bytes == original }
+          }
+        }
+      }
   }
 
   // Whatever marking did to the pixels, they'll be found in the same place and shape.
@@ -60,6 +102,9 @@ fn embed(picture: cli.File, marked: cli.File, options: Embed) {
   // It goes under the name that was given, and a run that succeeds has saved it.
   claim before io.save_new(path, _) { path == marked.path() }
   claim if succeeds { io.save_new returned _ }
+
+  // Nothing is reported until then.
+  claim before io.write_stdout(_) { io.save_new returned _ }
 
   note = read_note(options)
   var file = read(picture)
@@ -78,6 +123,14 @@ fn embed(picture: cli.File, marked: cli.File, options: Embed) {
 
 // Restores the file as `extract` does, and returns the size of the note that it held, if any.
 fn remove_note(name: cli.File, edit file: [u8]) -> Size? {
+  claim every original: List<u8> {
+    every note: List<u8> {
+      if is_marked(old file, original, note) {
+        succeeds and result == note.size and file == original
+      }
+    }
+  }
+
   note = unmark(name, edit file) catch notes.Unreadable(reason) {
     match reason {
       :no_note => return none
@@ -188,6 +241,13 @@ fn extract(marked: cli.File, options: Extract) {
     }
   }
 
+  // It restores by the same step that replacing takes.
+  claim before unmark(_, bytes) { last read(marked) returned file and bytes == file }
+  claim unmark.calls.size <= 1
+  claim before io.save_new(_, saved) {
+    any unmark(_, restored) returned _ { saved == restored }
+  }
+
   // A run that succeeds has printed the note once, and saved the original where it was asked to.
   claim if succeeds { last unmark returned note and io.printed() == note }
   claim before io.save_new(path, _) { options.restore is some(name) and path == name.path() }
@@ -206,13 +266,35 @@ fn extract(marked: cli.File, options: Extract) {
 }
 
 fn unmark(name: cli.File, edit file: [u8]) -> List<u8> {
+  claim every original: List<u8> {
+    every note: List<u8> {
+      if is_marked(old file, original, note) { succeeds and result == note and file == original }
+    }
+  }
+
+  claim if succeeds { is_read_alike(file, old file) }
+  claim if fails notes.Unreadable.no_note { file == old file }
+
+  prove every original: List<u8> {
+    every note: List<u8> {
+      if is_marked(file, original, note) { is_read_alike(file, original) }
+    }
+  } by {
+    tiff.pixels_decide_nothing(original, file)
+    pgm.pixels_decide_nothing(original, file)
+  }
+
   if tiff.has_signature(file) {
-    return tiff_notes.extract(edit file, find_layout(name, file))
+    note = tiff_notes.extract(edit file, find_layout(name, file))
+    proof tiff.pixels_decide_nothing(old file, file)
+    return note
   }
 
   if has_impossible_shape(file) { fail altered(name) }
   raster = find_raster(name, file)
-  notes.extract(edit file[raster.start..raster.end], raster.shape)
+  note = notes.extract(edit file[raster.start..raster.end], raster.shape)
+  proof pgm.pixels_decide_nothing(old file, file)
+  note
 }
 
 // Whether a PGM that was marked with its shape now has one that leaves no checksum to test,

@@ -142,6 +142,7 @@ pub fn extract<P: Pixel>(edit pixels: [P], shape: Shape) -> List<u8> fails Unrea
   }
 
   claim (fails :no_note) == (header.find(old pixels) is none)
+  claim if fails :no_note { pixels == old pixels }
   claim terminates
 
   fields = header.find(pixels) else fail :no_note

@@ -41,6 +41,7 @@ pub fn embed(edit file: [u8], layout: Layout, note: [u8]) -> Threshold fails Won
 pub fn extract(edit file: [u8], layout: Layout) -> List<u8> fails Unreadable {
   proved require layout.is_sound(file.size)
   claim spans.are_all_that_differs(layout.strips, file, old file)
+  claim if fails { file == old file }
 
   // Whatever file and note this one was made from, those are what come back.
   claim every original: List<u8> {
@@ -78,6 +79,7 @@ fn extract_as<P: Sample>(edit file: [u8], layout: Layout) -> List<u8> fails Unre
 
   proved require layout.is_sound(file.size) and layout.depth.pixel_size == P.size
   claim spans.are_all_that_differs(layout.strips, file, old file)
+  claim if fails { file == old file }
 
   // The note and the restored pixels are what `notes.extract` makes of the file's pixels and shape.
   claim before notes.extract<P>(pixels, shape) { pixels == marked and shape == layout.shape }
