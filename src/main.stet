@@ -275,6 +275,7 @@ fn unmark(name: cli.File, edit file: [u8]) -> List<u8> {
   claim if succeeds { is_read_alike(file, old file) }
   claim if fails notes.Unreadable.no_note { file == old file }
 
+  // A marked file's pixels are found where its original's were.
   prove every original: List<u8> {
     every note: List<u8> {
       if is_marked(file, original, note) { is_read_alike(file, original) }
