@@ -44,8 +44,8 @@
   left in today's format, with its threshold and room. A picture with no note is simply marked.
 - A note that was taken out, even an empty one, gets a line such as `removed a note of 1,200 bytes`
   before the "embedded" line. Neither is printed unless the new file was saved.
-- `--replace` finds a note only where `extract` would. So after an edit that leaves a picture holding
-  "no note", such as cropping its top, it's marked as it is, with no "removed" line.
+- `--replace` finds a note only where `extract` would. So after an edit that leaves a picture
+  holding "no note", such as cropping its top, it's marked as it is, with no "removed" line.
 - An edit that only changes the spare bits after a note goes unreported, since the note and the
   original still come back exactly.
 - A TIFF's needed tags are those for its width, height, bits, compression, which end is black,

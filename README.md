@@ -10,11 +10,17 @@ Build it with `stet build`, which writes tmp/main. Then:
     $ tmp/main extract tmp/marked.pgm --restore tmp/original.pgm
     SF 1042, trench 4
     $ cmp test/samples/sherd.pgm tmp/original.pgm
+    $ tmp/main embed tmp/marked.pgm tmp/corrected.pgm --replace --note "SF 1043, trench 4"
+    removed a note of 17 bytes
+    embedded 17 bytes at threshold 2
 
 - Pictures are 8-bit binary PGM files (P5), or 8-bit or 16-bit TIFFs. A file's first bytes tell its
   kind, and what's written is of the same kind. A restored file matches the original byte for byte.
 - `--note-file FILE` takes the note from a file, which may hold any bytes. `extract` prints exactly
   those bytes, with no newline added. Without `--restore`, it only prints the note.
+- `embed --replace` corrects a note. It takes out the picture's latest one, if it has any, so the
+  new file is what restoring and then marking would give. An altered picture is refused, since its
+  note can't be taken out. Without `--replace`, the old note stays underneath the new one.
 - An option that's given twice is refused, even with the same value. Put two finds in one note.
 - It never overwrites a file, so each output needs a new name.
 - A marked or restored picture is made to be passed on, so it gets the permissions of any new file,
@@ -23,7 +29,8 @@ Build it with `stet build`, which writes tmp/main. Then:
   picture gives no note, since its find number would mislead. A note isn't encrypted or signed.
 - Pictures that an earlier version marked are still read, but **their shape can't be checked**: with
   the width and height swapped, one still gives its note, and an "original" with scrambled rows. To
-  protect one, restore it, look at it, and mark it again. Earlier versions can't read new marks.
+  protect one, restore it, look at it, and mark it again. `--replace` records whatever shape it has
+  now, so look at it first there too. Earlier versions can't read new marks.
 
 | Exit code | Meaning |
 |-|-|
@@ -43,9 +50,9 @@ Build it with `stet build`, which writes tmp/main. Then:
 - Relabelling the depth, or which end is black, gives no note.
 - In 16 bits, a threshold counts steps of 1 in 65535. So a grainy 16-bit picture holds much less
   than its 8-bit copy would, since few of its neighboring pixels are within 32 steps.
-- Any other TIFF exits with 2, and the message says why: "compressed", "color", "tiled", "BigTIFF"
-  or "bits". So does a "damaged" one, which includes pixels that share a byte with other pixels, the
-  header, the first directory or the value of one of its tags.
+- Any other TIFF exits with 2, and the message says why: "compressed", "color", "tiled", "BigTIFF",
+  "bits" or "FillOrder 2". So does a "damaged" one, which includes pixels that share a byte with
+  other pixels, the header, the first directory or the value of one of its tags.
 
 ## How it works
 
@@ -62,7 +69,8 @@ a 4.5 MB note, and a PGM is held in memory once.
 
 A TIFF's pixels are gathered from its strips as brightnesses, marked by the same code, and put back
 (src/tiff_notes.stet). With 100 megapixels of 16 bits and one row to a strip, that takes about 0.5
-s, and three times the file's size in memory.
+s, and three times the file's size in memory. Replacing a note takes at most about as long as
+extracting and embedding together.
 
 ## What's proved
 
@@ -92,11 +100,18 @@ src/tiff_notes.stet. A file's pixels are those that its reader found.
 - The only call that writes a file is one that creates a new one. After a refusal, or a failed
   extraction, no file is written.
 - The note that goes in is exactly the bytes after `--note`, or all that the note's file holds.
-- A file that's written is the one that was named and read, with its pixels marked or restored, and
-  every other byte as it was. It goes under the name that was given for it.
+- A file that's written is the one that was named and read, with its pixels marked, restored, or
+  restored and then marked, and every other byte as it was. It goes under the name that was given
+  for it.
+- `--replace` restores the file once, by the step that `extract --restore` takes, and marks what
+  that leaves, by the step that `embed` takes. If the first step finds no note, the file is marked
+  as it was read. If it finds one that fails its check, nothing is marked. Without `--replace`, no
+  note is taken out.
+- A replaced note leaves no trace: if the file was marked in today's format, marking is given the
+  very file that the old note went into.
 - The shape that's recorded or checked is the one that the reader found.
 - A command that succeeds has saved the file that was asked for. `extract` has then printed the note
-  once, and nothing else, on standard output.
+  once, and nothing else, on standard output. `embed` prints nothing there until its file is saved.
 - The pixels' values never decide where a reader finds them, what width and height it gives, or
   whether it accepts the file. So a marked file is read in the same place and shape.
 - If a TIFF takes a note, the marked file gives back that exact note and the original file, byte for
@@ -127,7 +142,8 @@ library.
   version.
 - That old pictures stay readable is tested, since the proofs only compare this version with
   itself. Each of the ten thresholds has a marked sample, and a fingerprint of every possible 8-bit
-  pair. The 16-bit format has one marked sample.
+  pair. The 16-bit format has one marked sample. Replacing an earlier version's note is tested on a
+  PGM and a TIFF.
 - Edited pixels, and a new shape with fewer or more pixels, are caught by checking the checksum on
   every extraction. That misses about one accident in four billion, and doesn't catch forgery.
 - That a crash, a full disk or a second run leaves no partial file under the output's name is tested
