@@ -19,8 +19,11 @@ Build it with `stet build`, which writes tmp/main. Then:
 - `--note-file FILE` takes the note from a file, which may hold any bytes. `extract` prints exactly
   those bytes, with no newline added. Without `--restore`, it only prints the note.
 - `embed --replace` corrects a note. It takes out the picture's latest one, if it has any, so the
-  new file is what restoring and then marking would give. An altered picture is refused, since its
-  note can't be taken out. Without `--replace`, the old note stays underneath the new one.
+  new file is what restoring and then marking would give. Without `--replace`, the old note stays
+  underneath the new one.
+- `--replace` can't take a note out of an altered picture, and refuses one if it can tell. But an
+  edit to the first 128 pixels, such as turning the picture or cropping its top, can hide the old
+  note. The picture is then marked over it, so **look for the "removed" line**.
 - An option that's given twice is refused, even with the same value. Put two finds in one note.
 - It never overwrites a file, so each output needs a new name.
 - A marked or restored picture is made to be passed on, so it gets the permissions of any new file,
@@ -89,31 +92,31 @@ claims are on `embed`, `extract` and `comes_back` in src/notes.stet.
   These two claims are in src/pairs.stet.
 - A note that doesn't fit is refused, and leaves the pixels alone. The room that the refusal names
   is exact: every note up to that size fits, and no larger one does.
-- Extraction gives out a note and an original only if they match the checksum in the picture's
-  header. That's a CRC-32, which in today's format also covers the shape.
+- Every extraction checks the note and the original against a checksum that's hidden in the picture,
+  and gives out nothing unless they match. It's a CRC-32, which in today's format covers the shape
+  too. It doesn't cover a file's tags, comments, thumbnails or further pages.
 - No pixels, however damaged or forged, can make embedding or extraction crash or hang, as long as
   there's enough memory.
 
 These are about files, and their claims are in src/main.stet, src/pgm.stet, src/tiff.stet and
-src/tiff_notes.stet. A file's pixels are those that its reader found.
+src/tiff_notes.stet. A file's pixels are those that its reader found. They say what a command may
+write and print. That it goes ahead, and doesn't refuse a good picture or note, is only tested.
 
-- The only call that writes a file is one that creates a new one. After a refusal, or a failed
-  extraction, no file is written.
+- The program only ever asks to create a new file, and never to replace or remove one. If a note
+  won't go in or come out, no file is written.
 - The note that goes in is exactly the bytes after `--note`, or all that the note's file holds.
-- A file that's written is the one that was named and read, with its pixels marked, restored, or
-  restored and then marked, and every other byte as it was. It goes under the name that was given
-  for it.
-- `--replace` restores the file once, by the step that `extract --restore` takes, and marks what
-  that leaves, by the step that `embed` takes. If the first step finds no note, the file is marked
-  as it was read. If it finds one that fails its check, nothing is marked. Without `--replace`, no
-  note is taken out.
-- A replaced note leaves no trace: if the file was marked in today's format, marking is given the
-  very file that the old note went into.
+- The new file is a copy of the one that you named, with its pixels marked, restored, or restored
+  and then marked, and every other byte as it was. It goes under the name that you gave it.
+- `--replace` restores the file once, just as `extract --restore` does, and then marks it, just as
+  `embed` does. If it finds no note, it marks the file as it is. If it finds one that fails its
+  check, it marks nothing. Without `--replace`, no note is taken out.
+- A replaced note leaves no trace: the new note goes into the very file that the old one went into.
+  That's proved for a file that was marked in today's format, and hasn't been changed since.
 - The shape that's recorded or checked is the one that the reader found.
 - A command that succeeds has saved the file that was asked for. `extract` has then printed the note
   once, and nothing else, on standard output. `embed` prints nothing there until its file is saved.
-- The pixels' values never decide where a reader finds them, what width and height it gives, or
-  whether it accepts the file. So a marked file is read in the same place and shape.
+- Changing a file's pixels never changes where they're found, their width and height, or whether
+  the file can be read. So marking can't make a file unreadable.
 - If a TIFF takes a note, the marked file gives back that exact note and the original file, byte for
   byte. Any TIFF with the same marked pixels, depth and shape gives the note and the original
   pixels.
@@ -145,6 +148,8 @@ library.
   pair. The 16-bit format has one marked sample. Replacing an earlier version's note is tested on a
   PGM and a TIFF.
 - Edited pixels, and a new shape with fewer or more pixels, are caught by checking the checksum on
-  every extraction. That misses about one accident in four billion, and doesn't catch forgery.
+  every extraction. That misses about one accident in four billion, and doesn't catch forgery. Nor
+  does it report an edit to just the few spare bits after a note, where the note and the original
+  still come back exactly.
 - That a crash, a full disk or a second run leaves no partial file under the output's name is tested
   in simulation.
