@@ -99,8 +99,8 @@ claims are on `embed`, `extract` and `comes_back` in src/notes.stet.
   there's enough memory.
 
 These are about files, and their claims are in src/main.stet, src/pgm.stet, src/tiff.stet and
-src/tiff_notes.stet. A file's pixels are those that its reader found. They say what a command may
-write and print. That it goes ahead, and doesn't refuse a good picture or note, is only tested.
+src/tiff_notes.stet. A file's pixels are those that its reader found. What a command may write and
+print is proved. That it goes ahead, and doesn't refuse a good picture or note, is only tested.
 
 - The program only ever asks to create a new file, and never to replace or remove one. If a note
   won't go in or come out, no file is written.
