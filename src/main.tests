@@ -628,3 +628,19 @@ test "the owner's picture with two notes loses just the latest" with scenarios {
       == failed(2, "--replace was given twice (see --help)")
   })
 }
+
+// Thumbnails
+
+const thumbnail_refusal = "this TIFF isn't supported: its first picture is a thumbnail"
+
+test "a TIFF whose thumbnail comes first is refused" with scenarios {
+  thumbnail = Picture { width: 32, bits: 8, levels: List.filled(32 * 32, 90) }.saved()
+  labelled = each(thumbnail.setting(254, [1]), thumbnail.setting(255, [2]))
+  option = each("", "--replace")
+  with_tool(() => {
+    write_file("a.tif", concat([labelled.bytes(), "the photograph"]))
+    expect run_command("embed a.tif out --note 'SF 9' {option}")
+      == failed(2, "a.tif: {thumbnail_refusal}")
+    expect read_file_bytes("out") is none
+  })
+}
