@@ -55,6 +55,9 @@
   may a strip's size, as long as its rows are in the file.
 - Only a TIFF's first directory is read. A further page that reuses the first one's strips shows the
   marked pixels too, until the file is restored.
+- A thumbnail's label may be any type of whole number. If the tag is repeated, one such label is
+  enough, and if it has several values, the first counts. `embed` names a thumbnail as such even if
+  it's also altered or damaged.
 - A TIFF with FillOrder 2 is refused (exit 2), since viewers reverse the bits of each of its bytes.
 - A TIFF that's unsupported in several ways has them all named. Gray with an alpha channel counts as
   "color", and signed or floating-point samples as "bits".

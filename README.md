@@ -56,6 +56,9 @@ Build it with `stet build`, which writes tmp/main. Then:
 - Any other TIFF exits with 2, and the message says why: "compressed", "color", "tiled", "BigTIFF",
   "bits" or "FillOrder 2". So does a "damaged" one, which includes pixels that share a byte with
   other pixels, the header, the first directory or the value of one of its tags.
+- `embed` also exits with 2, and says "thumbnail", if the first picture is labelled as a reduced
+  copy: its NewSubfileType is odd, or its SubfileType is 2. Save the photograph as the first
+  picture. `extract` still reads and restores such a file that's already marked.
 
 ## How it works
 

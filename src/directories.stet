@@ -77,6 +77,19 @@ pub fn Entry.numbers(self, order: Order) -> List<u32>? {
   }
 }
 
+// The first value, if it's any type of whole number. A signed one is read as if it weren't.
+pub fn Entry.first_number(self, order: Order) -> u64? {
+  bytes = try @value
+  is_little = order is :little_endian
+  match @kind {
+    1 | 6 => try bytes.first()
+    3 | 8 => try if is_little { bytes.le16(0) } else { bytes.be16(0) }
+    4 | 9 => try if is_little { bytes.le32(0) } else { bytes.be32(0) }
+    16 | 17 => if is_little { bytes.le64(0) } else { bytes.be64(0) }
+    else => none
+  }
+}
+
 // Where the header, the directory and its tags' values are.
 pub fn Directory.spans(self) -> List<Span> {
   claim result.has(Span { start: 0, end: header_size }) and result.has(@span)

@@ -45,6 +45,11 @@ fn embed(picture: cli.File, marked: cli.File, options: Embed) {
   // Nothing is written unless the note went in.
   claim before io.save_new(_, _) { notes.embed returned _ }
 
+  // A thumbnail is never marked.
+  claim before io.save_new(_, _) {
+    last read(picture) returned file and not tiff.is_thumbnail(file)
+  }
+
   // What's written is the picture that was read, less any note that was taken out, with the new
   // note and its shape in its pixels.
   claim before io.save_new(_, saved) {
@@ -108,6 +113,7 @@ fn embed(picture: cli.File, marked: cli.File, options: Embed) {
 
   note = read_note(options)
   var file = read(picture)
+  refuse_thumbnail(picture, file)
   removed = if options.replace { remove_note(picture, edit file) } else { none }
   threshold = mark(picture, edit file, note) catch notes.WontFit { room } {
     fail Failure.refused("the note won't fit: {describe_room(note.size, room)}")
@@ -339,6 +345,10 @@ fn find_raster(name: cli.File, file: [u8]) -> pgm.Raster {
 
 fn find_layout(name: cli.File, file: [u8]) -> tiff.Layout {
   tiff.find_layout(file) catch problem { fail Failure.bad_input("{name}: {problem}") }
+}
+
+fn refuse_thumbnail(name: cli.File, file: [u8]) {
+  tiff.refuse_thumbnail(file) catch problem { fail Failure.bad_input("{name}: {problem}") }
 }
 
 fn read(name: cli.File) -> List<u8> {

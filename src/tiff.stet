@@ -46,6 +46,7 @@ pub table Tag    | code: u16 | title: Str                  | if_missing: u32? {
 
 pub table Feature | message: Str {
   big_tiff        | "it's a BigTIFF"
+  thumbnail       | "its first picture is a thumbnail"
   compressed      | "it's compressed"
   color           | "it's in color, or otherwise isn't plain grayscale"
   tiled           | "it's tiled"
@@ -161,6 +162,33 @@ fn unsupported_features(directory: Directory) -> List<Feature> fails Damage {
 // With FillOrder 2, a viewer would show a change to a byte's lowest bit as one to its highest.
 fn reverses_bits(entry: directories.Entry, order: Order) -> Bool {
   entry.tag == 266 and entry.span.size() <= 4 and entry.numbers(order) is some([2])
+}
+
+// A thumbnail mustn't take the photograph's note. This isn't part of `find_layout`, since one that
+// an earlier version marked still has to be restored.
+pub fn refuse_thumbnail(file: [u8]) fails Unsupported {
+  claim fails == is_thumbnail(file)
+
+  if is_thumbnail(file) and directories.read(file) is some(directory) {
+    others = unsupported_features(directory) catch _ { [] }
+    fail Unsupported { features: [Feature.thumbnail] + others }
+  }
+}
+
+// Whether the file is a TIFF whose first picture is labelled as a reduced copy of another.
+pub fn is_thumbnail(file: [u8]) -> Bool {
+  is_classic(file)
+    and directories.read(file) is some(directory)
+    and directory.entries.any(entry => labels_reduced_copy(entry, directory.order))
+}
+
+fn labels_reduced_copy(entry: directories.Entry, order: Order) -> Bool {
+  value = entry.first_number(order) else return false
+  match entry.tag {
+    254 => value % 2 == 1  // NewSubfileType
+    255 => value == 2      // SubfileType, which is older
+    else => false
+  }
 }
 
 // Each strip has `full_size` bytes of pixels, except that the last has whatever is left.
