@@ -716,3 +716,35 @@ test "a thumbnail is named, whatever else is wrong with it" with scenarios {
     }
   })
 }
+
+// Corrections that go wrong
+
+// These came from the owner, whose wrong.pgm is marked "SF 1024". Don't regenerate them.
+const tray = embed "../test/samples/tray/"
+
+fn with_tray(scene: fn()) {
+  with_tool(() => {
+    for (name, file) in tray { write_file(name, file) }
+    scene()
+  })
+}
+
+const empty_refusal = "the new note is empty, which --replace doesn't allow"
+
+test "an empty note can't replace the owner's find number" with scenarios {
+  with_tray(() => {
+    expect run_command("embed wrong.pgm right.pgm --replace --note ''") == failed(2, empty_refusal)
+    expect run_command("embed wrong.pgm right.pgm --replace --note 'SF 1042'")
+      == CommandResult { stdout: "removed a note of 7 bytes\nembedded 7 bytes at threshold 1\n" }
+  })
+}
+
+test "an empty note's file is only refused with --replace" with scenarios {
+  with_tray(() => {
+    write_file("nothing.txt", "")
+    expect run_command("embed dig.pgm out.pgm --replace --note-file nothing.txt")
+      == failed(2, empty_refusal)
+    expect run_command("embed dig.pgm out.pgm --note-file nothing.txt")
+      == CommandResult { stdout: "embedded 0 bytes at threshold 1\n" }
+  })
+}
