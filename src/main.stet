@@ -82,6 +82,11 @@ fn embed(picture: cli.File, marked: cli.File, options: Embed) {
     any mark(_, bytes, _) returned _ { saved == bytes }
   }
 
+  // A correction never leaves a picture with an empty note.
+  claim before io.save_new(_, _) {
+    last read_note returned note and if options.replace { note.size > 0 }
+  }
+
   // It never marks over a note that failed its check, and doesn't refuse a picture for having none.
   claim before mark(_, _, _) { notes.extract never failed notes.Unreadable.damaged }
   claim after unmark failed notes.Unreadable.no_note { mark called }
