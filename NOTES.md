@@ -21,6 +21,7 @@
    my file byte for byte.
 9. A replaced note leaves no trace. The new file is byte for byte what I'd get by restoring the
    picture and then marking that.
+10. When `--replace` succeeds, the new note isn't empty.
 
 ## Other rules
 - A new format needs a new signature.
@@ -42,6 +43,8 @@
   as it was before that one.
 - `embed --replace` takes out just the latest note, whichever version put it in, and marks what's
   left in today's format, with its threshold and room. A picture with no note is simply marked.
+- `--replace` refuses an empty note before it looks at the picture. A note of only spaces or a
+  newline isn't empty.
 - A note that was taken out, even an empty one, gets a line such as `removed a note of 1,200 bytes`
   before the "embedded" line. Neither is printed unless the new file was saved.
 - `--replace` finds a note only where `extract` would. So after an edit that leaves a picture

@@ -21,6 +21,7 @@ Build it with `stet build`, which writes tmp/main. Then:
 - `embed --replace` corrects a note. It takes out the picture's latest one, if it has any, so the
   new file is what restoring and then marking would give. Without `--replace`, the old note stays
   underneath the new one.
+- With `--replace`, the new note can't be empty, so an unset variable can't wipe a find number.
 - `--replace` can't take a note out of an altered picture, and refuses one if it can tell. But an
   edit to the first 128 pixels, such as turning the picture or cropping its top, can hide the old
   note. The picture is then marked over it, so **look for the "removed" line**.
@@ -38,7 +39,7 @@ Build it with `stet build`, which writes tmp/main. Then:
 | Exit code | Meaning |
 |-|-|
 | 1 | The note won't fit (the message says what would), there's no note, or the picture was altered |
-| 2 | A wrong or repeated option, or an input that can't be read or isn't a supported picture |
+| 2 | A wrong or repeated option, an empty note with `--replace`, or an input that can't be read or isn't a supported picture |
 | 3 | An output couldn't be written, or its name is taken |
 
 ## TIFF

@@ -117,6 +117,10 @@ fn embed(picture: cli.File, marked: cli.File, options: Embed) {
   claim before io.write_stdout(_) { io.save_new returned _ }
 
   note = read_note(options)
+  if options.replace and note.is_empty() {
+    fail Failure.bad_input("the new note is empty, which --replace doesn't allow")
+  }
+
   var file = read(picture)
   refuse_thumbnail(picture, file)
   removed = if options.replace { remove_note(picture, edit file) } else { none }

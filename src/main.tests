@@ -506,6 +506,13 @@ test "replacing gives what marking the picture before its latest note would" (
 
     write_file("before", before)
     write_file("note", noise(scene.seed, size))
+    if size == 0 {
+      expect run_command("embed picture fixed --note-file note --replace")
+        == failed(2, empty_refusal)
+      expect read_file_bytes("fixed") is none
+      return
+    }
+
     var expected = run_command("embed before expected --note-file note")
     if expected.exit_code == 0 { expected.stdout = removed + expected.stdout }
     expect run_command("embed picture fixed --note-file note --replace") == expected
@@ -746,5 +753,14 @@ test "an empty note's file is only refused with --replace" with scenarios {
       == failed(2, empty_refusal)
     expect run_command("embed dig.pgm out.pgm --note-file nothing.txt")
       == CommandResult { stdout: "embedded 0 bytes at threshold 1\n" }
+  })
+}
+
+test "an empty replacement is refused as such, whatever the picture holds" with scenarios {
+  with_marked_picture(() => {
+    marked = contents("marked.pgm")
+    write_file("a", each(marked[..500], old_picture, "P5 1 1 255\na".bytes, "II+\0".bytes))
+    expect run_command("embed a out --replace --note=") == failed(2, empty_refusal)
+    expect read_file_bytes("out") is none
   })
 }
