@@ -764,3 +764,25 @@ test "an empty replacement is refused as such, whatever the picture holds" with 
     expect read_file_bytes("out") is none
   })
 }
+
+test "replacing says that it found no note in the owner's turned or brighter picture"
+    with scenarios {
+  name = each("turned.pgm", "brighter.pgm")
+  with_tray(() => {
+    expect run_command("embed {name} right.pgm --replace --note 'SF 1042'")
+      == CommandResult { stdout: "found no note to remove\nembedded 7 bytes at threshold 2\n" }
+  })
+}
+
+test "a correction that isn't saved says nothing of the old note" with scenarios {
+  with_tray(() => {
+    write_file("long.txt", "SF 1042, trench 4, context 1107, rim ")
+    expect run_command("embed brighter.pgm right.pgm --replace --note-file long.txt")
+      == failed(1, "the note won't fit: it has 37 bytes, and this picture has room for 36")
+    expect run_command("embed touched.pgm right.pgm --replace --note 'SF 1042'")
+      == failed(1, "touched.pgm: it has been altered since it was marked")
+    expect read_file_bytes("right.pgm") is none
+    expect run_command("embed turned.pgm dig.pgm --replace --note 'SF 1042'")
+      == failed(3, "dig.pgm: it already exists")
+  })
+}

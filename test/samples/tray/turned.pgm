@@ -1,0 +1,4 @@
+P5
+40 24
+255
+XXXXVYUUTVTWSSQUPTRPPSPSORMQNQLNOLNKMMIKYYWWXVUXWSSSUURTRRPRQQNRNPMQPLMLOLKNKLJMYVXXUVUUUWUSURRUPRTROQNROOROPMQNONMLMJKKYVXVTXVUTTSUSQRRSRSPQPQONPNQLNMPOKMMMIMJXUVYUWTTUUQSTPRROQSONRQMQOQNLOLKNKKLJHLLYVTVXUUSTUSQSQRUQPPNPNNNPLLPLLNKMKJMJMLHVTTVTUTTSSSUTTSRPSPONRQOPPPLLMLLLMJJLIMJXTVTWSWSTSRTUTUROQRRNROQQMMOMMNKKKKKJIJIVVVYTTTUSSSRRRPTQPQOQPQRQNPMPMOLNLJMJJHJUXUTVWUSVSRUQSPRQROQPOMNMOKMJNNJMLILILKKVTUXTWSSUQRQRQRSPPQNNNPLONPMLJKNLKJJIJJKVUSUWTWRQSTQQRPRPNOPQPMNOKLNNKNKKMLHIIIKUUSUVUWRSVQQTQQQQPROQONLMOMLLONKIMLHHJKHWTUSSTTSQURSURQRNROOQMMNMMMNKMNLKKMJIHJHWTRTRTRUURQQROSPNQQMLPPMMMKKJMJHHLIJGIFJVSWTSSTPPTOSPORRNPNLLPMLPKKNKKMJJLJIHGGHVSTSRUSTQROQQPPQMQNPNLMPLKMNMLJMLIIIHJHHVSUSRTTTRUPRSONRQMPMOMOLLONJMKIKIJIJIGJFVRTSRRUQQTTQQPQRQNMONLLOMNMMIKJILMKHHIFHSQQSRRQPSRQQQNNOPOMOOKNKNJKIIKKHILFHHHFGTUSQPRQOPQPNPNQMNMLNKOLKKNKNJKKGHKJHGGFHRSUUSSPQPSOQPNNNLQQOLLJNLJJJJHJHJHFFHFHFTRRRRPRPPPNPPPNNNLPLLNLJNJJJJLHJHHFFHHFHTRTRRSUQPPRNRNNQLPOONLMJJKJJKKKHHIFIHHFH
