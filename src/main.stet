@@ -116,6 +116,16 @@ fn embed(picture: cli.File, marked: cli.File, options: Embed) {
   // Nothing is reported until then.
   claim before io.write_stdout(_) { io.save_new returned _ }
 
+  // A correction's first words say whether an old note came out.
+  claim if succeeds and options.replace {
+    io.printed() is some(report)
+      and if unmark returned _ {
+        report.starts_with("removed a note of ")
+      } else {
+        report.starts_with("found no note to remove\n")
+      }
+  }
+
   note = read_note(options)
   if options.replace and note.is_empty() {
     fail Failure.bad_input("the new note is empty, which --replace doesn't allow")
