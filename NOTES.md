@@ -1,9 +1,7 @@
 # Notes
 
 ## Open questions
-- What should `--replace` do with a picture that was altered after it was marked? The ticket doesn't
-  say. Its note can't be taken out, and marking over it would bury the wrong number, against rules 5
-  and 9. For now it's refused as `extract` refuses it (exit 1). Plain `embed` still marks it.
+None.
 
 ## Rules that must always hold
 1. From the marked picture alone, I get back my exact note and every original pixel, whatever its
@@ -21,7 +19,8 @@
    my file byte for byte.
 9. A replaced note leaves no trace. The new file is byte for byte what I'd get by restoring the
    picture and then marking that.
-10. When `--replace` succeeds, the new note isn't empty.
+10. When `--replace` succeeds, the new note isn't empty, and I'm told whether an old one came out.
+11. `--replace` refuses a picture that it can tell was altered (exit 1). Plain `embed` marks it.
 
 ## Other rules
 - A new format needs a new signature.
@@ -46,9 +45,9 @@
 - `--replace` refuses an empty note before it looks at the picture. A note of only spaces or a
   newline isn't empty.
 - A note that was taken out, even an empty one, gets a line such as `removed a note of 1,200 bytes`
-  before the "embedded" line. Neither is printed unless the new file was saved.
-- `--replace` finds a note only where `extract` would. So after an edit that leaves a picture
-  holding "no note", such as cropping its top, it's marked as it is, with no "removed" line.
+  before the "embedded" line. If `--replace` found none, that line is `found no note to remove`.
+  Nothing is printed unless the new file was saved.
+- `--replace` finds a note only where `extract` would, and doesn't guess whether one is hidden.
 - An edit that only changes the spare bits after a note goes unreported, since the note and the
   original still come back exactly.
 - A TIFF's needed tags are those for its width, height, bits, compression, which end is black,

@@ -22,9 +22,12 @@ Build it with `stet build`, which writes tmp/main. Then:
   new file is what restoring and then marking would give. Without `--replace`, the old note stays
   underneath the new one.
 - With `--replace`, the new note can't be empty, so an unset variable can't wipe a find number.
-- `--replace` can't take a note out of an altered picture, and refuses one if it can tell. But an
-  edit to the first 128 pixels, such as turning the picture or cropping its top, can hide the old
-  note. The picture is then marked over it, so **look for the "removed" line**.
+- `--replace` can't take a note out of an altered picture, and refuses one if it can tell. But it
+  can't always tell one from an unmarked picture, since an edit to the first 128 pixels can hide the
+  old note. Turning, mirroring, cropping the top and changes of tone, such as brightness or
+  contrast, all do that, even by one step. The picture is then marked over its old note, and
+  **`found no note to remove`** is printed in place of the "removed" line. If you expected a note,
+  go back to the unedited picture.
 - An option that's given twice is refused, even with the same value. Put two finds in one note.
 - It never overwrites a file, so each output needs a new name.
 - A marked or restored picture is made to be passed on, so it gets the permissions of any new file,

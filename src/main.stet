@@ -141,6 +141,8 @@ fn embed(picture: cli.File, marked: cli.File, options: Embed) {
   save(marked, file)
   if removed is some(size) {
     print("removed a note of {size.with_noun("byte", "bytes")}\n")
+  } else if options.replace {
+    print("found no note to remove\n")
   }
 
   print("embedded {note.size.with_noun("byte", "bytes")} at threshold {threshold}\n")

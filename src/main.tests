@@ -494,7 +494,7 @@ test "replacing gives what marking the picture before its latest note would" (
 ) with scenarios {
   original = file_of(scene, saving) else return
   with_tool(() => {
-    var before = copy original, removed = ""
+    var before = copy original, removed = "found no note to remove\n"
     write_file("picture", original)
     for at, earlier_size in earlier {
       write_file("note", noise(u16(at), earlier_size))
@@ -601,7 +601,7 @@ test "the owner's wrong number is replaced, and leaves no trace" with scenarios 
     expect run_command("extract right.pgm --restore back.pgm")
       == CommandResult { stdout: "SF 1042" }
     expect run_command("embed back.pgm again.pgm --note 'SF 1042' --replace")
-      == CommandResult { stdout: "embedded 7 bytes at threshold 2\n" }
+      == CommandResult { stdout: "found no note to remove\nembedded 7 bytes at threshold 2\n" }
     expect contents("again.pgm") == contents("right.pgm")
   })
 }
