@@ -34,6 +34,8 @@ None.
 - A marked PGM that's cut short is reported as altered (exit 1), since it looks just like one whose
   height was raised. One that's unmarked, marked PN1 or left with under 128 pixels is bad input
   (exit 2), and so is any file whose width or height isn't written as digits.
+- A file that's refused by its first bytes gets the message that all of it would. Nothing more is
+  read, so a program that's piping it may see a broken pipe.
 - A picture is saved before anything is printed. If only the printing fails, the exit code is 3, and
   the saved picture stays.
 - A run that's killed while it saves NAME may leave a hidden file, `.NAME.….saving~`, beside it. The

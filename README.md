@@ -16,6 +16,10 @@ Build it with `stet build`, which writes tmp/main. Then:
 
 - Pictures are 8-bit binary PGM files (P5), or 8-bit or 16-bit TIFFs. A file's first bytes tell its
   kind, and what's written is of the same kind. A restored file matches the original byte for byte.
+- A picture may come through a pipe, as /dev/stdin. **A supported picture, or a note, has to fit in
+  memory.** A BigTIFF, or a file that's neither a PGM nor a TIFF, is refused at once, whatever its
+  size. So is an unsupported PGM or TIFF whose header and tags are all in its first 64 KB. Any other
+  file is read whole before it's refused.
 - `--note-file FILE` takes the note from a file, which may hold any bytes. `extract` prints exactly
   those bytes, with no newline added. Without `--restore`, it only prints the note.
 - `embed --replace` corrects a note. It takes out the picture's latest one, if it has any, so the

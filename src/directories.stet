@@ -36,7 +36,7 @@ pub fn read(file: [u8]) -> Directory? {
   claim if result is some(directory) { directory.file_size == file.size }
 
   if file.size < header_size { return none }
-  order: Order = if file[0] == 'M' { :big_endian } else { :little_endian }
+  order = order_of(file)
   start: Size = order.load_u32(file, 4)
   if start < header_size or start + 2 > file.size { return none }
   count: Size = order.load_u16(file, start)
@@ -45,6 +45,20 @@ pub fn read(file: [u8]) -> Directory? {
 
   entries = List.filled_by(count, index => read_entry(file, order, start + 2 + entry_size * index))
   Directory { order, span: Span { start, end }, entries, file_size: file.size }
+}
+
+// Whether a file's first bytes hold its directory and all its tags' values, or show it to have
+// none.
+pub fn is_settled_by(start: [u8]) -> Bool {
+  if read(start) is some(directory) {
+    return directory.entries.all(entry => entry.value is not none)
+  }
+
+  start.size >= header_size and order_of(start).load_u32(start, 4) < header_size
+}
+
+fn order_of(file: [u8]) -> Order {
+  if file.get(0) == 'M' { :big_endian } else { :little_endian }
 }
 
 fn read_entry(file: [u8], order: Order, at: Size) -> Entry {

@@ -47,14 +47,14 @@ fn embed(picture: cli.File, marked: cli.File, options: Embed) {
 
   // A thumbnail is never marked.
   claim before io.save_new(_, _) {
-    last read(picture) returned file and not tiff.is_thumbnail(file)
+    last read_picture(picture) returned file and not tiff.is_thumbnail(file)
   }
 
   // What's written is the picture that was read, less any note that was taken out, with the new
   // note and its shape in its pixels.
   claim before io.save_new(_, saved) {
     last read_note returned note
-      and last read(picture) returned file
+      and last read_picture(picture) returned file
       and if options.replace and unmark returned _ {
         any unmark(_, restored) returned _ { is_marked(saved, restored, note) }
       } else {
@@ -66,11 +66,11 @@ fn embed(picture: cli.File, marked: cli.File, options: Embed) {
   // holds no note skips the first step.
   claim unmark.calls.size <= 1 and mark.calls.size <= 1
   claim before unmark(_, bytes) {
-    options.replace and last read(picture) returned file and bytes == file
+    options.replace and last read_picture(picture) returned file and bytes == file
   }
 
   claim before mark(_, bytes, _) {
-    last read(picture) returned file
+    last read_picture(picture) returned file
       and if options.replace and not (unmark failed notes.Unreadable.no_note) {
         any unmark(_, restored) returned _ { bytes == restored }
       } else {
@@ -94,7 +94,7 @@ fn embed(picture: cli.File, marked: cli.File, options: Embed) {
 
   // A replaced note leaves no trace: marking is given the file from before that note went in.
   claim before mark(_, bytes, _) {
-    last read(picture) returned file
+    last read_picture(picture) returned file
       and if options.replace {
         every original: List<u8> {
           every wrong: List<u8> {
@@ -106,7 +106,7 @@ fn embed(picture: cli.File, marked: cli.File, options: Embed) {
 
   // Whatever marking did to the pixels, they'll be found in the same place and shape.
   claim before io.save_new(_, saved) {
-    last read(picture) returned file and is_read_alike(saved, file)
+    last read_picture(picture) returned file and is_read_alike(saved, file)
   }
 
   // It goes under the name that was given, and a run that succeeds has saved it.
@@ -131,7 +131,7 @@ fn embed(picture: cli.File, marked: cli.File, options: Embed) {
     fail Failure.bad_input("the new note is empty, which --replace doesn't allow")
   }
 
-  var file = read(picture)
+  var file = read_picture(picture, is_for_marking: true)
   refuse_thumbnail(picture, file)
   removed = if options.replace { remove_note(picture, edit file) } else { none }
   threshold = mark(picture, edit file, note) catch notes.WontFit { room } {
@@ -217,7 +217,7 @@ fn extract(marked: cli.File, options: Extract) {
   // Nothing is written or printed unless a note came out, which takes a matching checksum.
   claim before io.save_new(_, _) { notes.extract returned _ }
   claim before io.write_stdout(printed) {
-    last read(marked) returned file
+    last read_picture(marked) returned file
       and if tiff.has_signature(file) {
         last tiff_notes.extract returned note and printed == note
       } else {
@@ -227,7 +227,7 @@ fn extract(marked: cli.File, options: Extract) {
 
   // The note is taken from the pixels of the PGM that was read, and checked against its shape.
   claim before notes.extract<u8>(pixels, shape) {
-    last read(marked) returned file
+    last read_picture(marked) returned file
       and (tiff.has_signature(file)
         or (last pgm.find_raster(file) returned raster
           and file.slice(raster.start, raster.end) == pixels
@@ -236,7 +236,7 @@ fn extract(marked: cli.File, options: Extract) {
 
   // What's written is the PGM that was read, with the pixels that were restored.
   claim before io.save_new(_, saved) {
-    last read(marked) returned file
+    last read_picture(marked) returned file
       and (tiff.has_signature(file)
         or (last pgm.find_raster(file) returned raster
           and raster.is_all_that_differs(saved, file)
@@ -247,29 +247,29 @@ fn extract(marked: cli.File, options: Extract) {
 
   // The same goes for a TIFF, whose pixels `tiff_notes.extract` finds and puts back.
   claim before tiff_notes.extract(bytes, layout) {
-    last read(marked) returned file and bytes == file and tiff.find_layout(file) == layout
+    last read_picture(marked) returned file and bytes == file and tiff.find_layout(file) == layout
   }
 
   claim before io.save_new(_, saved) {
-    last read(marked) returned file
+    last read_picture(marked) returned file
       and if tiff.has_signature(file) {
         any tiff_notes.extract(restored, _) returned _ { saved == restored }
       }
   }
 
-  claim after read(_) returned file {
+  claim after read_picture(_, _) returned file {
     if tiff.has_signature(file) and tiff.find_layout(file) returns _ { tiff_notes.extract called }
   }
 
   // If a PGM has enough pixels for a note, nothing else decides whether it's refused.
-  claim after read(_) returned file {
+  claim after read_picture(_, _) returned file {
     if pgm.find_raster(file) returns raster {
       if raster.end - raster.start >= header.pixel_count { notes.extract called }
     }
   }
 
   // It restores by the same step that replacing takes.
-  claim before unmark(_, bytes) { last read(marked) returned file and bytes == file }
+  claim before unmark(_, bytes) { last read_picture(marked) returned file and bytes == file }
   claim unmark.calls.size <= 1
   claim before io.save_new(_, saved) {
     any unmark(_, restored) returned _ { saved == restored }
@@ -280,7 +280,7 @@ fn extract(marked: cli.File, options: Extract) {
   claim before io.save_new(path, _) { options.restore is some(name) and path == name.path() }
   claim if succeeds and options.restore is not none { io.save_new returned _ }
 
-  var file = read(marked)
+  var file = read_picture(marked, is_for_marking: false)
   note = unmark(marked, edit file) catch notes.Unreadable(reason) {
     fail match reason {
       :no_note => Failure.refused("{marked}: it holds no note")
@@ -370,6 +370,56 @@ fn find_layout(name: cli.File, file: [u8]) -> tiff.Layout {
 
 fn refuse_thumbnail(name: cli.File, file: [u8]) {
   tiff.refuse_thumbnail(file) catch problem { fail Failure.bad_input("{name}: {problem}") }
+}
+
+// How far a picture is read before all of it is. A header that runs past this is checked later.
+const max_start_size = 64 * 1024
+
+// Looks at the first bytes as they arrive, since a file that they rule out may not fit in memory.
+fn read_picture(name: cli.File, is_for_marking: Bool) -> List<u8> {
+  // What's returned is all of the named file, from its first byte.
+  claim before io.open(path) { path == name.path() }
+  claim before io.File.read_all(file, _) { file.name == name.path().display() }
+  claim before io.Reader.read_all(input, _) {
+    input.name == name.path().display() and input.position() == 0 and input.end == system.no_limit
+  }
+
+  claim if succeeds {
+    (last io.File.read_all returned file and result == file)
+      or (last io.Reader.read_all returned piped and result == piped)
+  }
+
+  {
+    file = io.open(name.path())
+    var input = file.reader(), seen = 0
+    while seen < max_start_size and input.fill(seen + 1) > seen {
+      check_start(name, input.buffered(), is_for_marking)
+      seen = input.buffered().size
+    }
+
+    // A pipe can't be read again. A file is, so that a change during the read is noticed.
+    if input.size() is none { input.read_all() } else { file.read_all() }
+  } catch io.Error(e) {
+    fail Failure.bad_input(e.unquoted())
+  }
+}
+
+// Refuses a file by its first bytes, if it would be refused in the same way whatever follows them.
+fn check_start(name: cli.File, start: [u8], is_for_marking: Bool) {
+  if start.size < tiff.signature_size { return }
+  if tiff.has_signature(start) {
+    tiff.check_start(start, is_for_marking) catch problem {
+      fail Failure.bad_input("{name}: {problem}")
+    }
+  } else if not may_be_altered(start) {
+    pgm.check_start(start) catch problem { fail Failure.bad_input("{name}: {problem.message}") }
+  }
+}
+
+// Whether a PGM that starts like this could turn out to have been marked, and given a bad shape.
+fn may_be_altered(start: [u8]) -> Bool {
+  pgm.find_start(start) is some(at)
+    and (start.size - at < header.pixel_count or has_impossible_shape(start))
 }
 
 fn read(name: cli.File) -> List<u8> {

@@ -19,6 +19,7 @@ pub spec fn Raster.is_all_that_differs(self, a: [u8], b: [u8]) -> Bool {
 pub table Problem | message: LogLine {
   not_pgm         | "it isn't a binary PGM picture (P5) or a TIFF"
   bad_header      | "its PGM header is damaged"
+  cut_header      | "its PGM header is damaged"
   not_8_bit       | "only 8-bit pictures, with 255 as white, are supported"
   truncated       | "it has fewer pixels than its header says"
 }
@@ -41,6 +42,11 @@ pub fn find_raster(file: [u8]) -> Raster fails Problem {
   count = width.checked_mul(height) else fail :truncated
   if count > file.size - start { fail :truncated }
   Raster { start, end: start + count, shape: Shape { width, height } }
+}
+
+// Refuses a file by its first bytes, if it would be refused in the same way whatever follows them.
+pub fn check_start(start: [u8]) fails Problem {
+  _ = find_raster(start) catch :cut_header | :truncated { return }
 }
 
 // Returns where the pixels of an 8-bit picture start, even if its width or height is impossible.
@@ -98,7 +104,8 @@ fn after_separator(file: [u8], at: Size) -> Size fails Problem {
     while last < file.size and file[last] != '\n' and file[last] != '\r' { last += 1 }
   }
 
-  if last >= file.size or not whitespace.has(file[last]) { fail :bad_header }
+  if last >= file.size { fail :cut_header }
+  if not whitespace.has(file[last]) { fail :bad_header }
   last + 1
 }
 

@@ -25,8 +25,8 @@ test "other formats are refused" {
 }
 
 test "a damaged header is refused" {
-  file = each("P5", "P51 1 255\na", "P5 1 1 255", "P5 1 #1 255", "P5 -1 1 255\na", "P5 1x1 255\na")
-  expect pixels_in(file) fails :bad_header
+  expect pixels_in(each("P5", "P5 1 1 255", "P5 1 #1 255")) fails :cut_header
+  expect pixels_in(each("P51 1 255\na", "P5 -1 1 255\na", "P5 1x1 255\na")) fails :bad_header
   expect pixels_in(each("P5 0 1 255\n", "P5 1 99999999999999999999 255\n")) fails :bad_header
 }
 
@@ -71,5 +71,23 @@ test "no two first pixels can move the pixels or change their shape" {
     for second in 0..256 {
       expect find_raster(concat([head, [u8(first), u8(second)], "cdef"])) == expected
     }
+  }
+}
+
+test "a start is only refused as its whole file is, and a bad header always is" (
+  separators: [Separator; 4],
+  position: u8,
+) {
+  [a, b, c, d] = separators
+  var file = concat(["P5{a.spelling}3{b.spelling}02{c.spelling}255{d.spelling}abcdef"])
+  at = position % file.size
+  file[at] = each(file[at], '0', '9', ' ', '#', 'x')
+  for size in 2..=file.size {
+    check_start(file[..size]) catch problem { expect find_raster(file) fails problem }
+  }
+
+  _ = find_raster(file) catch problem {
+    if problem is not (:cut_header | :truncated) { expect check_start(file) fails problem }
+    return
   }
 }

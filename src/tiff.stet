@@ -90,6 +90,8 @@ Damage is Shown {
   }
 }
 
+pub const signature_size = 4
+
 // Whether the file starts as any kind of TIFF does.
 pub fn has_signature(file: [u8]) -> Bool { is_classic(file) or is_big(file) }
 
@@ -110,6 +112,14 @@ pub fn find_layout(file: [u8]) -> Layout fails Unsupported | Damage {
 
   if is_big(file) { fail Unsupported { features: [:big_tiff] } }
   layout_of(directories.read(file) else fail Damage.bad_directory)
+}
+
+// Refuses a file by its first bytes, if it would be refused in the same way whatever follows them.
+pub fn check_start(start: [u8], is_for_marking: Bool) fails Unsupported | Damage {
+  if is_big(start) or directories.is_settled_by(start) {
+    if is_for_marking { refuse_thumbnail(start) }
+    _ = find_layout(start) catch Damage.truncated { return }
+  }
 }
 
 // This isn't given the file, so it can't depend on the pixels.

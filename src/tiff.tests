@@ -117,3 +117,31 @@ test "a file that's cut short anywhere is damaged" {
   file = sound().bytes()
   for size in 4..file.size { expect find_layout(file[..size]) fails Damage }
 }
+
+// What a command would say against the file, if anything.
+fn objection(file: [u8], is_for_marking: Bool) -> Text? {
+  if is_for_marking {
+    refuse_thumbnail(file) catch problem { return "{problem}" }
+  }
+
+  _ = find_layout(file) catch problem { return "{problem}" }
+  none
+}
+
+test "a start is only refused as its whole file is" (
+  position: u8,
+  value: u8,
+  is_for_marking: Bool,
+) {
+  // The strips come before the directory, or after all the tags' values.
+  draft = each(sound(), sound().setting(273, [300, 316, 332]))
+    .setting(254, [each(0, 1)])
+    .setting(258, each([16], [12, 12]))
+  var file = draft.bytes() + List.filled(200, u8(0))
+  file[signature_size + Int(position)] = value
+  for size in signature_size..=file.size {
+    check_start(file[..size], is_for_marking) catch problem {
+      expect objection(file, is_for_marking) == "{problem}"
+    }
+  }
+}

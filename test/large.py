@@ -33,9 +33,10 @@ def read(name):
         return file.read()
 
 
-def run(exit_code, arguments):
+def run(exit_code, arguments, piped=None):
     start = time.monotonic()
-    done = subprocess.run([os.environ["PROGRAM"], *arguments.split()], capture_output=True)
+    command = [os.environ["PROGRAM"], *arguments.split()]
+    done = subprocess.run(command, input=piped, capture_output=True)
     print(f"{time.monotonic() - start:.2f} s  {arguments}")
     assert done.returncode == exit_code, (done.returncode, done.stderr)
     return done
@@ -69,6 +70,7 @@ original = picture()
 write("dig.pgm", original)
 write("other", rng.randbytes(len(original) // 24))
 other_report = run(0, "embed dig.pgm other.pgm --note-file other").stdout
+assert run(0, "extract /dev/stdin", piped=read("other.pgm")).stdout == read("other")
 check_round_trip(b"SF 1042")
 
 refusal = embed(1, bytes(len(original) // 8)).stderr.decode()

@@ -91,6 +91,22 @@ expect_text err 'it has been altered since it was marked'
 test ! -s out
 test ! -e scrambled.pgm
 
+# A picture can come through a pipe, however its first bytes are split.
+trickle() {
+  for at in 0 1 2 3 4 5 6 7 8 9 10 11 12 13 14 15; do
+    dd if="$1" bs=1 skip="$at" count=1 2> /dev/null
+    sleep 0.02
+  done
+  tail -c +17 "$1"
+}
+trickle sherd.pgm | expect_exit 0 "$PROGRAM" embed /dev/stdin piped.pgm --note 'SF 1042'
+cmp upright.pgm piped.pgm
+trickle deep-marked.tif | expect_exit 0 "$PROGRAM" extract /dev/stdin --restore piped.tif
+cmp deep.tif piped.tif
+{ printf 'P5\n0 72\n255\n'; tail -c 3456 upright.pgm; } > flat.pgm
+trickle flat.pgm | expect_exit 1 "$PROGRAM" extract /dev/stdin
+expect_text err 'it has been altered since it was marked'
+
 # A copy is made to be passed on, so it doesn't take its source's permissions.
 umask 022
 chmod 600 sherd.pgm upright.pgm
