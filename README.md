@@ -134,6 +134,8 @@ print is proved. That it goes ahead, and doesn't refuse a good picture or note, 
 - What's said above of the threshold, how far pixels move and the room holds of a TIFF's pixels.
 - In a TIFF that's accepted, no pixel shares a byte with another, the header, the first directory or
   the value of one of its tags.
+- A file that its reader accepts is never refused by the look at its first bytes, wherever those
+  end, unless it's a thumbnail that's to be marked.
 - No file can make either reader crash or hang, or put pixels past the file's end. Nor can any TIFF
   make marking or restoring crash or hang, as long as there's enough memory.
 

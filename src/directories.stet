@@ -120,3 +120,10 @@ pub proof fn other_bytes_decide_nothing(a: [u8], b: [u8]) {
     if spans.agree_on(directory.spans(), a, b) { identical(read(b), read(a)) and a[..4] == b[..4] }
   }
 }
+
+pub proof fn settled_start_decides(file: [u8], size: Size) {
+  require size <= file.size, is_settled_by(file[..size])
+  claim if read(file) is some(directory) {
+    identical(read(file[..size]), some(Directory { ..directory, file_size: size }))
+  }
+}

@@ -406,6 +406,17 @@ fn read_picture(name: cli.File, is_for_marking: Bool) -> List<u8> {
 
 // Refuses a file by its first bytes, if it would be refused in the same way whatever follows them.
 fn check_start(name: cli.File, start: [u8], is_for_marking: Bool) {
+  // No picture that the readers accept is refused here, wherever its start ends.
+  claim every file: List<u8> {
+    if file.starts_with(start) and is_accepted(file, is_for_marking) { succeeds }
+  } by {
+    if tiff.signature_size <= start.size and file.starts_with(start) {
+      prove file[..start.size] == start
+      tiff.good_start_passes(file, start.size, is_for_marking)
+      pgm.good_start_passes(file, start.size)
+    }
+  }
+
   if start.size < tiff.signature_size { return }
   if tiff.has_signature(start) {
     tiff.check_start(start, is_for_marking) catch problem {
@@ -413,6 +424,16 @@ fn check_start(name: cli.File, start: [u8], is_for_marking: Bool) {
     }
   } else if not may_be_altered(start) {
     pgm.check_start(start) catch problem { fail Failure.bad_input("{name}: {problem.message}") }
+  }
+}
+
+spec fn is_accepted(file: [u8], is_for_marking: Bool) -> Bool {
+  require file.size <= Size.max_items()
+
+  if tiff.has_signature(file) {
+    tiff.find_layout(file) returns _ and not (is_for_marking and tiff.is_thumbnail(file))
+  } else {
+    pgm.find_raster(file) returns _
   }
 }
 

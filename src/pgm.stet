@@ -2,7 +2,7 @@
 // one whitespace byte and the pixels. A comment runs from # to the end of its line.
 must not panic
 
-import ./separators { after_one, agree, next_digit }
+import ./separators { after_all, after_one, agree, is_stray, next_digit }
 import ./shapes { Shape }
 
 // Where the pixels are, and how they form rows. The bytes around them are kept as they are.
@@ -81,9 +81,14 @@ fn read_number(file: [u8], from: Size) -> (Size?, Size) fails Problem {
       and result.0 == to_size(file[first..file.skip(first, digits)])
   }
 
+  claim if fails problem {
+    problem is :cut_header or is_stray(file, file.skip(after_all(file, from), digits))
+  }
+
   var start = from
   while start < file.size and not digits.has(file[start]) {
     invariant next_digit(file, start) == next_digit(file, from)
+    invariant after_all(file, start) == after_all(file, from)
 
     start = after_separator(file, start)
   }
@@ -98,6 +103,7 @@ fn to_size(number: [u8]) -> Size? { Size.of(try number.parse_digits(10)) }
 fn after_separator(file: [u8], at: Size) -> Size fails Problem {
   claim if succeeds { at < result <= file.size }
   claim if succeeds { after_one(file, at) == result } else { after_one(file, at) is none }
+  claim if fails problem { problem is :cut_header or is_stray(file, at) }
 
   var last = at
   if file.get(at) == '#' {
@@ -117,6 +123,29 @@ pub proof fn pixels_decide_nothing(file: [u8], changed: [u8]) {
 
   if find_raster(file) returns raster {
     if raster.is_all_that_differs(changed, file) { head_stays(file, changed, raster.start) }
+  }
+}
+
+// No picture is refused by its first bytes, wherever they end.
+pub proof fn good_start_passes(file: [u8], size: Size) {
+  require 2 <= size <= file.size
+  claim if find_raster(file) returns _ { check_start(file[..size]) returns _ }
+
+  spec start = file[..size]
+  head_stays(start, file, size)
+  separators.separator_stays(start, file, size, 2)
+  prove every from in 0..=size {
+    if read_number(start, from) returns number { read_number(file, from) == number }
+  } by {
+    number_stays(start, file, size, from)
+  }
+
+  prove every from in 0..=size {
+    if read_number(file, from) returns _ {
+      read_number(start, from) returns _ or read_number(start, from) fails :cut_header
+    }
+  } by {
+    if is_stray(start, after_all(start, from)) { separators.stray_stays(start, file, from) }
   }
 }
 

@@ -33,6 +33,19 @@ pub spec fn next_digit(file: [u8], at: Int) -> Int? {
   next_digit(file, try after_one(file, at))
 }
 
+// The position after all the separators at `at`.
+pub spec fn after_all(file: [u8], at: Int) -> Int {
+  decreases file.size - at
+  claim result >= at and if at <= file.size { result <= file.size }
+
+  if after_one(file, at) is some(next) { after_all(file, next) } else { at }
+}
+
+// Whether there's a byte at `at`, and no separator starts with it.
+pub spec fn is_stray(file: [u8], at: Int) -> Bool {
+  0 <= at < file.size and file[at] is not ('#' | ' ' | 9..=13)
+}
+
 // Whether two files start with the same `size` bytes.
 pub spec fn agree(a: [u8], b: [u8], size: Int) -> Bool {
   size <= a.size and size <= b.size and every at in 0..size { a[at] == b[at] }
@@ -51,4 +64,14 @@ pub proof fn digit_stays(a: [u8], b: [u8], size: Int, at: Int) {
   // The first separator ends in the same place, and the rest follow by induction.
   separator_stays(a, b, size, at)
   if after_one(a, at) is some(next) { digit_stays(a, b, size, next) }
+}
+
+pub proof fn stray_stays(a: [u8], b: [u8], at: Int) {
+  require agree(a, b, a.size), is_stray(a, after_all(a, at))
+  decreases a.size - at
+  claim next_digit(b, at)
+    == if a[after_all(a, at)] is '0'..='9' { some(after_all(a, at)) } else { none }
+
+  separator_stays(a, b, a.size, at)
+  if after_one(a, at) is some(next) { stray_stays(a, b, next) }
 }

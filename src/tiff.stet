@@ -209,6 +209,16 @@ fn find_strips(directory: Directory, full_size: Size, byte_count: Size) -> List<
     every strip in result { strip.start < strip.end <= directory.file_size }
   }
 
+  // These say that the file's size only decides whether it's truncated, for `only_pixels_are_cut`.
+  claim fails Damage.truncated or succeeds == has_strip_tags(directory, full_size, byte_count)
+  claim if succeeds {
+    needed(directory, :strip_offsets) returns starts
+      and result.size == starts.size
+      and every at, strip in result {
+        strip.start == starts[at] and strip.size() == min(full_size, byte_count - at * full_size)
+      }
+  }
+
   (offsets, sizes) = (needed(directory, :strip_offsets), needed(directory, :strip_sizes))
   count = byte_count.ceil_div(full_size)
   if offsets.size != count or sizes.size != count { fail :wrong_strip_count }
@@ -224,6 +234,16 @@ fn find_strips(directory: Directory, full_size: Size, byte_count: Size) -> List<
   }
 
   strips
+}
+
+// Whether the tags give each strip a place, and enough bytes for its rows.
+spec fn has_strip_tags(directory: Directory, full_size: Size, byte_count: Size) -> Bool {
+  require full_size > 0
+
+  needed(directory, :strip_offsets) returns offsets
+    and needed(directory, :strip_sizes) returns sizes
+    and offsets.size == sizes.size == byte_count.ceil_div(full_size)
+    and every at, size in sizes { size >= min(full_size, byte_count - at * full_size) }
 }
 
 // A tag's values, or else its default. It's empty if the tag is missing and has no default.
@@ -255,6 +275,27 @@ fn positive(directory: Directory, tag: Tag) -> u32 fails Damage {
   value = number(directory, tag)
   if value == 0 { fail :bad_value(tag) }
   value
+}
+
+// No picture is refused by its first bytes, wherever they end.
+pub proof fn good_start_passes(file: [u8], size: Size, is_for_marking: Bool) {
+  require signature_size <= size <= file.size
+  claim if find_layout(file) returns _ and not (is_for_marking and is_thumbnail(file)) {
+    check_start(file[..size], is_for_marking) returns _
+  }
+
+  if directories.is_settled_by(file[..size]) {
+    directories.settled_start_decides(file, size)
+    if directories.read(file) is some(directory) { only_pixels_are_cut(directory, size) }
+  }
+}
+
+proof fn only_pixels_are_cut(directory: Directory, size: Size) {
+  spec cut = Directory { ..directory, file_size: size }
+
+  claim if layout_of(directory) returns _ {
+    layout_of(cut) returns _ or layout_of(cut) fails Damage.truncated
+  }
 }
 
 // Marking changes the pixels, and extraction has to find them in the same place and shape.
