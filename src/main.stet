@@ -12,6 +12,9 @@ import ./tiff_notes
 // No file is replaced or removed.
 claim never uses files except [files.read, io.save_new]
 
+// No save waits long for another, so a run can keep within 15 seconds.
+claim before io.save_new(_, _, wait) { wait <= 10s }
+
 // Apart from the help, all output comes from the two commands, whose claims say what it is.
 claim never uses io.save_new except [embed, extract]
 claim never uses io.write_stdout except [embed, extract]
