@@ -39,7 +39,10 @@ None.
 - A picture is saved before anything is printed. If only the printing fails, the exit code is 3, and
   the saved picture stays.
 - A run that's killed while it saves NAME may leave a hidden file, `.NAME.….saving~`, beside it. The
-  next run that saves NAME removes it.
+  next run that saves NAME removes it, if the disk has locks. Without them, it can't be told from a
+  save that's still going on, and is left alone.
+- A run waits up to 5 seconds for another's save of the same name, on any disk. Its own save takes
+  as long as it needs.
 - A marked picture can be marked again. Extraction removes the latest note, and leaves the picture
   as it was before that one.
 - `embed --replace` takes out just the latest note, whichever version put it in, and marks what's

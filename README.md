@@ -34,6 +34,9 @@ Build it with `stet build`, which writes tmp/main. Then:
   go back to the unedited picture.
 - An option that's given twice is refused, even with the same value. Put two finds in one note.
 - It never overwrites a file, so each output needs a new name.
+- If another run is saving that name, it waits up to 5 seconds, and then exits with 3. On a disk
+  with no locks, such as some network folders, an interrupted save looks the same. If no other run
+  is saving it, remove the hidden `.saving~` file beside the output, and try again.
 - A marked or restored picture is made to be passed on, so it gets the permissions of any new file,
   even if its source was private.
 - Cropping, retouching, lossy compression or a new width or height destroys a note. An edited
@@ -47,7 +50,7 @@ Build it with `stet build`, which writes tmp/main. Then:
 |-|-|
 | 1 | The note won't fit (the message says what would), there's no note, or the picture was altered |
 | 2 | A wrong or repeated option, an empty note with `--replace`, or an input that can't be read or isn't a supported picture |
-| 3 | An output couldn't be written, or its name is taken |
+| 3 | An output couldn't be written, or its name is taken or busy |
 
 ## TIFF
 

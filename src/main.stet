@@ -454,8 +454,17 @@ fn read(name: cli.File) -> List<u8> {
   io.read(name.path()) catch e { fail Failure.bad_input(e.unquoted()) }
 }
 
+// How long to wait for another run's save of the same name. On a disk with no locks, one that was
+// interrupted looks as if it's still going on. This doesn't limit a run's own save.
+const max_wait = 5s
+
 fn save(name: cli.File, file: [u8]) {
-  io.save_new(name.path(), file) catch e { fail Failure.write_failed(e.unquoted()) }
+  io.save_new(name.path(), file, wait: max_wait) catch e {
+    if e.reason is not :busy { fail Failure.write_failed(e.unquoted()) }
+    advice =
+      "If no other run is saving it, remove the hidden .saving~ file beside it, and try again"
+    fail Failure.write_failed("{name}: it's busy. {advice}")
+  }
 }
 
 fn print(bytes: [u8]) {
