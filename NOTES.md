@@ -21,6 +21,7 @@ None.
    picture and then marking that.
 10. When `--replace` succeeds, the new note isn't empty, and I'm told whether an old one came out.
 11. `--replace` refuses a picture that it can tell was altered (exit 1). Plain `embed` marks it.
+12. A run that exits 1 or 2 writes no file, and prints nothing on standard output.
 
 ## Other rules
 - A new format needs a new signature.

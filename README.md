@@ -118,6 +118,8 @@ print is proved. That it goes ahead, and doesn't refuse a good picture or note, 
 
 - The program only ever asks to create a new file, and never to replace or remove one. If a note
   won't go in or come out, no file is written.
+- A run that exits with 1 or 2 has saved nothing, and has printed no note or report on standard
+  output.
 - The note that goes in is exactly the bytes after `--note`, or all that the note's file holds.
 - The new file is a copy of the one that you named, with its pixels marked, restored, or restored
   and then marked, and every other byte as it was. It goes under the name that you gave it.

@@ -497,6 +497,9 @@ fn read_options() -> Options {
 }
 
 fn main() -> u8 {
+  // A run that's refused hasn't begun to save or print.
+  claim if result is 1 | 2 { io.save_new never called and io.write_stdout never called }
+
   options = read_options() catch e { return cli.report(e) }
   run(options.command) catch failure {
     return match failure {
