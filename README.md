@@ -126,6 +126,9 @@ print is proved. That it goes ahead, and doesn't refuse a good picture or note, 
 - `--replace` restores the file once, just as `extract --restore` does, and then marks it, just as
   `embed` does. If it finds no note, it marks the file as it is. If it finds one that fails its
   check, it marks nothing. Without `--replace`, no note is taken out.
+- `--replace` never saves an empty note. When it succeeds, its first words are "removed a note" if
+  one came out, and "found no note to remove" if none did.
+- `embed` never saves a TIFF that it found to be a thumbnail. Reading the labels is only tested.
 - A replaced note leaves no trace: the new note goes into the very file that the old one went into.
   That's proved for a file that was marked in today's format, and hasn't been changed since.
 - The shape that's recorded or checked is the one that the reader found.
@@ -158,7 +161,9 @@ library.
   order and which end is black. So it's only tested that saving a picture another way keeps its
   note, and that relabelling its depth or its black doesn't.
 - The rest of the command is only tested: reading its options, refusing repeated ones and passing
-  them to `embed` or `extract`, its messages and its exit codes.
+  them to `embed` or `extract`, its other messages and its exit codes.
+- That a very large unsupported file is refused at once, with the message that a small one gets, is
+  tested on files of 40 GB and on pipes that never end.
 - The claims about room take the list of thresholds from the code. It's tested against a plain
   version.
 - That old pictures stay readable is tested, since the proofs only compare this version with
@@ -170,4 +175,6 @@ library.
   does it report an edit to just the few spare bits after a note, where the note and the original
   still come back exactly.
 - That a crash, a full disk or a second run leaves no partial file under the output's name is tested
-  in simulation.
+  in simulation. So is giving up on another run's save, without disturbing it. A disk with no locks
+  is tested with strace standing in for one. It's only proved that each save is given a time limit
+  for that wait.
