@@ -121,6 +121,7 @@ pub proof fn other_bytes_decide_nothing(a: [u8], b: [u8]) {
   }
 }
 
+// Such a start has the whole file's directory.
 pub proof fn settled_start_decides(file: [u8], size: Size) {
   require size <= file.size, is_settled_by(file[..size])
   claim if read(file) is some(directory) {

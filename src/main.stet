@@ -414,7 +414,6 @@ fn check_start(name: cli.File, start: [u8], is_for_marking: Bool) {
     if file.starts_with(start) and is_accepted(file, is_for_marking) { succeeds }
   } by {
     if tiff.signature_size <= start.size and file.starts_with(start) {
-      prove file[..start.size] == start
       tiff.good_start_passes(file, start.size, is_for_marking)
       pgm.good_start_passes(file, start.size)
     }

@@ -81,6 +81,7 @@ fn read_number(file: [u8], from: Size) -> (Size?, Size) fails Problem {
       and result.0 == to_size(file[first..file.skip(first, digits)])
   }
 
+  // Unless the file ends too soon, one of its bytes is at fault. That's for `good_start_passes`.
   claim if fails problem {
     problem is :cut_header or is_stray(file, file.skip(after_all(file, from), digits))
   }
@@ -131,15 +132,16 @@ pub proof fn good_start_passes(file: [u8], size: Size) {
   require 2 <= size <= file.size
   claim if find_raster(file) returns _ { check_start(file[..size]) returns _ }
 
+  // What's read from the start is what's read from the file.
   spec start = file[..size]
   head_stays(start, file, size)
-  separators.separator_stays(start, file, size, 2)
   prove every from in 0..=size {
     if read_number(start, from) returns number { read_number(file, from) == number }
   } by {
     number_stays(start, file, size, from)
   }
 
+  // A number can only be missing because it's cut off, since a stray byte would be in the file too.
   prove every from in 0..=size {
     if read_number(file, from) returns _ {
       read_number(start, from) returns _ or read_number(start, from) fails :cut_header

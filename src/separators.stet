@@ -66,12 +66,12 @@ pub proof fn digit_stays(a: [u8], b: [u8], size: Int, at: Int) {
   if after_one(a, at) is some(next) { digit_stays(a, b, size, next) }
 }
 
+// If a stray byte ends the separators, no later byte can change whether a digit follows them.
 pub proof fn stray_stays(a: [u8], b: [u8], at: Int) {
   require agree(a, b, a.size), is_stray(a, after_all(a, at))
   decreases a.size - at
   claim next_digit(b, at)
     == if a[after_all(a, at)] is '0'..='9' { some(after_all(a, at)) } else { none }
 
-  separator_stays(a, b, a.size, at)
   if after_one(a, at) is some(next) { stray_stays(a, b, next) }
 }

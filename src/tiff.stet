@@ -290,6 +290,7 @@ pub proof fn good_start_passes(file: [u8], size: Size, is_for_marking: Bool) {
   }
 }
 
+// In a file of another size, a good directory can only be refused for its missing pixels.
 proof fn only_pixels_are_cut(directory: Directory, size: Size) {
   spec cut = Directory { ..directory, file_size: size }
 
