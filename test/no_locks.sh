@@ -12,7 +12,7 @@ no_locks='-o /dev/null -e inject=fcntl:error=ENOLCK:when=4+'
 cp "$(dirname "$0")/samples/sherd-marked.pgm" in.pgm
 
 for command in 'embed in.pgm new.pgm --note x' 'extract in.pgm --restore new.pgm'; do
-  strace $no_locks -e inject=fsync:signal=INT "$PROGRAM" $command || true
+  strace $no_locks -e inject=fsync:signal=KILL "$PROGRAM" $command || true
   cp .new.pgm.*.saving~ leftover
 
   code=0
