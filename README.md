@@ -28,8 +28,8 @@ Build it with `stet build`, which writes tmp/main. Then:
 - With `--replace`, the new note can't be empty, so an unset variable can't wipe a find number.
 - `--replace` can't take a note out of an altered picture, and refuses one if it can tell. But it
   can't always tell one from an unmarked picture, since an edit to the first 128 pixels can hide the
-  old note. Turning, mirroring, cropping the top and changes of tone, such as brightness or
-  contrast, all do that, even by one step. The picture is then marked over its old note, and
+  old note. Turning, mirroring or cropping the top can do that, and so can a change of tone, even
+  one step of brightness or contrast. The picture is then marked over its old note, and
   **`found no note to remove`** is printed in place of the "removed" line. If you expected a note,
   go back to the unedited picture.
 - An option that's given twice is refused, even with the same value. Put two finds in one note.
