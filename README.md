@@ -23,8 +23,8 @@ Build it with `stet build`, which writes tmp/main. Then:
 - `--note-file FILE` takes the note from a file, which may hold any bytes. `extract` prints exactly
   those bytes, with no newline added. Without `--restore`, it only prints the note.
 - `embed --replace` corrects a note. It takes out the picture's latest one, if it has any, so the
-  new file is what restoring and then marking would give. Without `--replace`, the old note stays
-  underneath the new one.
+  new file is what restoring and then marking would give, in today's format. Without `--replace`,
+  the old note stays underneath the new one, and restoring takes out one note at a time.
 - With `--replace`, the new note can't be empty, so an unset variable can't wipe a find number.
 - `--replace` can't take a note out of an altered picture, and refuses one if it can tell. But it
   can't always tell one from an unmarked picture, since an edit to the first 128 pixels can hide the
