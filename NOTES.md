@@ -15,7 +15,8 @@ None.
 5. I'm never handed a wrong note or a wrong "original" from an unmarked or edited picture, nor any
    note or "original" from one whose width or height has changed. Only a picture that an earlier
    version marked (signature PN1) can't have its shape checked.
-6. No file of mine is ever overwritten or left half written.
+6. No file of mine is ever overwritten or left half written. README.md names the one kind of disk
+   where another program's new file can be lost.
 7. A replaced note leaves no trace. The new file is byte for byte what I'd get by restoring the
    picture and then marking that.
 8. When `--replace` succeeds, the new note isn't empty, and I'm told whether an old one came out.
@@ -48,10 +49,12 @@ None.
 - Any other tag may be repeated, out of order, of an unknown type, or point past the file's end. So
   may a strip's size, as long as its rows are in the file.
 - Only a TIFF's first directory is read. A further page that reuses the first one's strips shows the
-  marked pixels too, until the file is restored.
+  marked pixels too, until the file is restored. Pixels may also overlap a later page's directory,
+  which marking then changes until the file is restored.
 - A thumbnail's label may be any type of whole number. If the tag is repeated, one such label is
   enough, and if it has several values, the first counts. `embed` names a thumbnail as such even if
   it's also altered or damaged.
+- A FillOrder tag that's signed, or has several values, is ignored.
 - A TIFF that's unsupported in several ways has them all named. Gray with an alpha channel counts as
   "color", and signed or floating-point samples as "bits".
 - A TIFF whose new width or height scrambles the first 128 pixels, or leaves fewer, is reported as

@@ -37,6 +37,9 @@ Build it with `stet build`, which writes tmp/main. Then:
 - If another run is saving that name, it waits up to 5 seconds, and then exits with 3. On a disk
   with no locks, such as some network folders, an interrupted save looks the same. If no other run
   is saving it, remove the hidden `.saving~` file beside the output, and try again.
+- On a disk with neither hard links nor a rename that refuses to replace, a file that another
+  program creates just as the output gets its name can be lost.
+- A disk's fault can give exit code 3 with a complete picture saved.
 - A marked or restored picture is made to be passed on, so it gets the permissions of any new file,
   even if its source was private.
 - Cropping, retouching, lossy compression or a new width or height destroys a note. An edited
@@ -64,6 +67,7 @@ Build it with `stet build`, which writes tmp/main. Then:
 - Relabelling the depth, or which end is black, gives no note.
 - In 16 bits, a threshold counts steps of 1 in 65535. So a grainy 16-bit picture holds much less
   than its 8-bit copy would, since few of its neighboring pixels are within 32 steps.
+- White is 65535 in any 16-bit TIFF, so a 12-bit picture in one can pass 4095 while it's marked.
 - Any other TIFF exits with 2, and the message says why: "compressed", "color", "tiled", "BigTIFF",
   "bits" or "FillOrder 2". So does a "damaged" one, which includes pixels that share a byte with
   other pixels, the header, the first directory or the value of one of its tags.
