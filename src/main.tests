@@ -19,6 +19,27 @@ fn with_tool(scene: fn()) {
   })
 }
 
+fn with_marked_picture(scene: fn()) {
+  with_tool(() => {
+    expect run_command("embed dig.pgm marked.pgm --note x").exit_code == 0
+    scene()
+  })
+}
+
+// Adds the files of a folder in test/samples.
+fn with_samples(folder: [(Str, [u8])], scene: fn()) {
+  with_tool(() => {
+    for (name, file) in folder {
+      expect read_file_bytes(name) is none
+      write_file(name, file)
+    }
+
+    scene()
+  })
+}
+
+fn contents(name: Str) -> List<u8> { read_file_bytes(name) else panic("it was just written") }
+
 fn failed(exit_code: u8, message: Str) -> CommandResult {
   CommandResult { exit_code, stderr: "picture-notes: {message}\n" }
 }
@@ -45,7 +66,7 @@ test "a note comes back when marking turns the first pixels into a space and a l
     write_file("corner.pgm", corner)
     expect run_command("embed corner.pgm marked.pgm --note 'SF 9'")
       == CommandResult { stdout: "embedded 4 bytes at threshold 1\n" }
-    marked = read_file_bytes("marked.pgm") else panic("it was just written")
+    marked = contents("marked.pgm")
     expect marked.starts_with("{head} \n")
     expect run_command("extract marked.pgm --restore back.pgm") == CommandResult { stdout: "SF 9" }
     expect read_file_bytes("back.pgm") == corner
@@ -68,7 +89,7 @@ test "a note on the command line comes back as the bytes that were typed" with s
     argument = system.decode_file_name(typed)
     expect run_command("embed dig.pgm marked.pgm --note '{argument}'").exit_code == 0
 
-    var marked = read_file_bytes("marked.pgm") else panic("it was just written")
+    var marked = contents("marked.pgm")
     raster = pgm.find_raster(marked)
     expect notes.extract(edit marked[raster.start..raster.end], raster.shape) == typed
   })
@@ -93,7 +114,7 @@ test "an unmarked or altered picture gives no note and no original" with scenari
       == failed(1, "dig.pgm: it holds no note")
 
     _ = run_command("embed dig.pgm marked.pgm --note x")
-    var altered = read_file_bytes("marked.pgm") else panic("it was just written")
+    var altered = contents("marked.pgm")
     altered[altered.size - 2] += 1
     write_file("marked.pgm", altered)
     expect run_command("extract marked.pgm --restore back.pgm")
@@ -104,7 +125,7 @@ test "an unmarked or altered picture gives no note and no original" with scenari
 
 // Runs extract on a marked picture whose PGM header has been replaced.
 fn extract_with_header(head: Str) -> CommandResult {
-  marked = read_file_bytes("marked.pgm") else panic("it was just written")
+  marked = contents("marked.pgm")
   write_file("edited.pgm", concat([head, marked[pgm.find_raster(marked).start..]]))
   run_command("extract edited.pgm --restore back.pgm")
 }
@@ -161,7 +182,7 @@ test "a new header with fewer or more pixels gives no note and no original" with
 test "a marked picture that's cut short has been altered, but an unmarked one is bad input"
     with scenarios {
   with_marked_picture(() => {
-    marked = read_file_bytes("marked.pgm") else panic("it was just written")
+    marked = contents("marked.pgm")
     write_file("cut.pgm", marked[..500])
     expect run_command("extract cut.pgm")
       == failed(1, "cut.pgm: it has been altered since it was marked")
@@ -249,13 +270,6 @@ table Writer  | arguments: Str {
   restore     | "extract marked.pgm --restore out.pgm"
 }
 
-fn with_marked_picture(scene: fn()) {
-  with_tool(() => {
-    expect run_command("embed dig.pgm marked.pgm --note x").exit_code == 0
-    scene()
-  })
-}
-
 test "whatever fails, the new file is whole or absent" with scenarios {
   writer = each(Writer.first_note, Writer.replacement, Writer.restore)
   with_marked_picture(() => check_all_or_nothing(writer.arguments))
@@ -315,8 +329,6 @@ fn slope(bits: Int) -> Picture {
   darkest = if bits == 8 { 60 } else { 200 }
   Picture { width: 40, bits, levels: List.filled_by(40 * 24, at => darkest + at / 8) }
 }
-
-fn contents(name: Str) -> List<u8> { read_file_bytes(name) else panic("it was just written") }
 
 test "a TIFF is known by its first bytes, has the same room, and comes back" (saving: Saving)
     with scenarios {
@@ -453,22 +465,14 @@ test "a TIFF that's refused says why, and nothing is written" with scenarios {
   })
 }
 
-// These came from the archive. Don't regenerate them.
-const archive = embed "../test/samples/tiff/"
-
-fn with_archive(scene: fn()) {
-  with_tool(() => {
-    for (name, file) in archive { write_file(name, file) }
-    scene()
-  })
-}
+const archive_tiffs = embed "../test/samples/tiffs-from-the-archive/"
 
 test "the archive's pictures take a note and come back, in 8 and 16 bits" with scenarios {
   (name, note, report) = each(
-    ("dig.tif", "SF 1042, rim", "embedded 12 bytes at threshold 2\n"),
-    ("scan.tif", "SF 1043, coin", "embedded 13 bytes at threshold 6\n"),
+    ("unmarked-8-bit.tif", "SF 1042, rim", "embedded 12 bytes at threshold 2\n"),
+    ("unmarked-16-bit.tif", "SF 1043, coin", "embedded 13 bytes at threshold 6\n"),
   )
-  with_archive(() => {
+  with_samples(archive_tiffs, () => {
     expect run_command("embed {name} marked --note '{note}'") == CommandResult { stdout: report }
     expect run_command("extract marked --restore back") == CommandResult { stdout: note }
     expect contents("back") == contents(name)
@@ -476,20 +480,20 @@ test "the archive's pictures take a note and come back, in 8 and 16 bits" with s
 }
 
 test "the archive's converted picture gives its note, and its turned one doesn't" with scenarios {
-  with_archive(() => {
+  with_samples(archive_tiffs, () => {
     expect run_command("extract converted.tif --restore back.tif")
       == CommandResult { stdout: "SF 77" }
     expect run_command("embed back.tif again.tif --note 'SF 77'").exit_code == 0
     expect contents("again.tif") == contents("converted.tif")
 
-    expect run_command("extract turned.tif")
-      == failed(1, "turned.tif: it has been altered since it was marked")
+    expect run_command("extract sides-swapped.tif")
+      == failed(1, "sides-swapped.tif: it has been altered since it was marked")
   })
 }
 
 test "the archive's overlapping and compressed pictures are refused" with scenarios {
-  (name, word) = each(("lapped.tif", "damaged"), ("lzw.tif", "compressed"))
-  with_archive(() => {
+  (name, word) = each(("overlapping.tif", "damaged"), ("lzw.tif", "compressed"))
+  with_samples(archive_tiffs, () => {
     outcome = run_command("embed {name} marked.tif --note 'SF 9'")
     expect outcome.exit_code == 2 and outcome.stdout == "" and outcome.stderr.contains(word)
     expect read_file_bytes("marked.tif") is none
@@ -627,19 +631,11 @@ test "a note or a file that's called --replace doesn't count as the option" with
   })
 }
 
-// These came from the owner. Don't regenerate them.
-const corrections = embed "../test/samples/corrections/"
-
-fn with_corrections(scene: fn()) {
-  with_tool(() => {
-    for (name, file) in corrections { write_file(name, file) }
-    scene()
-  })
-}
+const notes_to_replace = embed "../test/samples/notes-to-replace/"
 
 test "the owner's wrong number is replaced, and leaves no trace" with scenarios {
-  with_corrections(() => {
-    expect run_command("embed wrong.pgm right.pgm --replace --note 'SF 1042'")
+  with_samples(notes_to_replace, () => {
+    expect run_command("embed long-note.pgm right.pgm --replace --note 'SF 1042'")
       == CommandResult { stdout: "removed a note of 36 bytes\nembedded 7 bytes at threshold 2\n" }
     expect run_command("extract right.pgm --restore back.pgm")
       == CommandResult { stdout: "SF 1042" }
@@ -650,31 +646,32 @@ test "the owner's wrong number is replaced, and leaves no trace" with scenarios 
 }
 
 test "the owner's scan has the room that it had before its note" with scenarios {
-  with_corrections(() => {
-    expect run_command("embed scan.tif fixed.tif --replace --note-file long.txt")
-      == failed(1, "the note won't fit: it has 21 bytes, and this picture has room for 20")
-    expect run_command("embed scan.tif fixed.tif --replace --note 'SF 78, pin, trench 2'")
+  with_samples(notes_to_replace, () => {
+    expect run_command(
+      "embed little-room.tif fixed.tif --replace --note-file one-byte-too-long.txt"
+    ) == failed(1, "the note won't fit: it has 21 bytes, and this picture has room for 20")
+    expect run_command("embed little-room.tif fixed.tif --replace --note 'SF 78, pin, trench 2'")
       == CommandResult { stdout: "removed a note of 15 bytes\nembedded 20 bytes at threshold 32\n" }
   })
 }
 
 test "the owner's old picture has its note replaced" with scenarios {
-  with_corrections(() => {
-    expect run_command("embed old.pgm new.pgm --replace --note 'SF 7'")
+  with_samples(notes_to_replace, () => {
+    expect run_command("embed earlier-format.pgm new.pgm --replace --note 'SF 7'")
       == CommandResult { stdout: "removed a note of 1 byte\nembedded 4 bytes at threshold 1\n" }
   })
 }
 
 test "the owner's picture with two notes loses just the latest" with scenarios {
-  with_corrections(() => {
-    expect run_command("embed twice.pgm out.pgm --replace --note 'SF 19'")
+  with_samples(notes_to_replace, () => {
+    expect run_command("embed two-notes.pgm out.pgm --replace --note 'SF 19'")
       == CommandResult { stdout: "removed a note of 5 bytes\nembedded 5 bytes at threshold 2\n" }
     expect run_command("extract out.pgm --restore once.pgm") == CommandResult { stdout: "SF 19" }
-    expect run_command("extract twice.pgm --restore expected.pgm").exit_code == 0
+    expect run_command("extract two-notes.pgm --restore expected.pgm").exit_code == 0
     expect contents("once.pgm") == contents("expected.pgm")
     expect run_command("extract once.pgm").exit_code == 0
 
-    expect run_command("embed twice.pgm other.pgm --replace --replace --note 'SF 19'")
+    expect run_command("embed two-notes.pgm other.pgm --replace --replace --note 'SF 19'")
       == failed(2, "--replace was given twice (see --help)")
   })
 }
@@ -769,32 +766,25 @@ test "a thumbnail is named, whatever else is wrong with it" with scenarios {
 
 // Corrections that go wrong
 
-// These came from the owner, whose wrong.pgm is marked "SF 1024". Don't regenerate them.
-const tray = embed "../test/samples/tray/"
-
-fn with_tray(scene: fn()) {
-  with_tool(() => {
-    for (name, file) in tray { write_file(name, file) }
-    scene()
-  })
-}
+const edits_after_marking = embed "../test/samples/edits-after-marking/"
 
 const empty_refusal = "the new note is empty, which --replace doesn't allow"
 
 test "an empty note can't replace the owner's find number" with scenarios {
-  with_tray(() => {
-    expect run_command("embed wrong.pgm right.pgm --replace --note ''") == failed(2, empty_refusal)
-    expect run_command("embed wrong.pgm right.pgm --replace --note 'SF 1042'")
+  with_samples(edits_after_marking, () => {
+    expect run_command("embed unedited.pgm right.pgm --replace --note ''")
+      == failed(2, empty_refusal)
+    expect run_command("embed unedited.pgm right.pgm --replace --note 'SF 1042'")
       == CommandResult { stdout: "removed a note of 7 bytes\nembedded 7 bytes at threshold 1\n" }
   })
 }
 
 test "an empty note's file is only refused with --replace" with scenarios {
-  with_tray(() => {
+  with_samples(edits_after_marking, () => {
     write_file("nothing.txt", "")
-    expect run_command("embed dig.pgm out.pgm --replace --note-file nothing.txt")
+    expect run_command("embed unmarked.pgm out.pgm --replace --note-file nothing.txt")
       == failed(2, empty_refusal)
-    expect run_command("embed dig.pgm out.pgm --note-file nothing.txt")
+    expect run_command("embed unmarked.pgm out.pgm --note-file nothing.txt")
       == CommandResult { stdout: "embedded 0 bytes at threshold 1\n" }
   })
 }
@@ -811,21 +801,21 @@ test "an empty replacement is refused as such, whatever the picture holds" with 
 test "replacing says that it found no note in the owner's turned or brighter picture"
     with scenarios {
   name = each("turned.pgm", "brighter.pgm")
-  with_tray(() => {
+  with_samples(edits_after_marking, () => {
     expect run_command("embed {name} right.pgm --replace --note 'SF 1042'")
       == CommandResult { stdout: "found no note to remove\nembedded 7 bytes at threshold 2\n" }
   })
 }
 
 test "a correction that isn't saved says nothing of the old note" with scenarios {
-  with_tray(() => {
+  with_samples(edits_after_marking, () => {
     write_file("long.txt", "SF 1042, trench 4, context 1107, rim ")
     expect run_command("embed brighter.pgm right.pgm --replace --note-file long.txt")
       == failed(1, "the note won't fit: it has 37 bytes, and this picture has room for 36")
-    expect run_command("embed touched.pgm right.pgm --replace --note 'SF 1042'")
-      == failed(1, "touched.pgm: it has been altered since it was marked")
+    expect run_command("embed retouched.pgm right.pgm --replace --note 'SF 1042'")
+      == failed(1, "retouched.pgm: it has been altered since it was marked")
     expect read_file_bytes("right.pgm") is none
-    expect run_command("embed turned.pgm dig.pgm --replace --note 'SF 1042'")
-      == failed(3, "dig.pgm: it already exists")
+    expect run_command("embed turned.pgm unmarked.pgm --replace --note 'SF 1042'")
+      == failed(3, "unmarked.pgm: it already exists")
   })
 }
