@@ -160,12 +160,12 @@ test "no other shape of the same pixels gives a note or an original" with scenar
 type Side = Int where 0 <= it <= 64
 
 // Some of these have too few pixels to hold a note, and some have more than the file does.
-test "any other width or height is refused as an edit" (width: Side, height: Side) with scenarios {
+test "any new width or height is refused as an edit" (width: Side, height: Side) with scenarios {
   if width == 40 and height == 24 { return }
   with_marked_picture(() => expect_refusal_of_header("P5 {width} {height} 255\n"))
 }
 
-test "so is a width or height at any of the reader's limits" with scenarios {
+test "a new width or height at any of the reader's limits is refused as an edit" with scenarios {
   side = each("0", "1", "127", "128", "961", "4294967296", "99999999999999999999")
   with_marked_picture(() => {
     for shape in ["{side} 1", "{side} 24", "40 {side}", "{side} {side}"] {
@@ -192,7 +192,7 @@ test "a marked picture that's cut short has been altered, but an unmarked one is
   })
 }
 
-test "a marked picture with another value for white is still unsupported" with scenarios {
+test "a marked PGM with another value for white is unsupported, and not altered" with scenarios {
   with_marked_picture(() => {
     expect extract_with_header("P5 40 24 254\n")
       == failed(2, "edited.pgm: only 8-bit pictures, with 255 as white, are supported")
@@ -467,7 +467,7 @@ test "a TIFF that's refused says why, and nothing is written" with scenarios {
 
 const archive_tiffs = embed "../test/samples/tiffs-from-the-archive/"
 
-test "the archive's pictures take a note and come back, in 8 and 16 bits" with scenarios {
+test "a TIFF from another program takes a note and comes back, in 8 and 16 bits" with scenarios {
   (name, note, report) = each(
     ("unmarked-8-bit.tif", "SF 1042, rim", "embedded 12 bytes at threshold 2\n"),
     ("unmarked-16-bit.tif", "SF 1043, coin", "embedded 13 bytes at threshold 6\n"),
@@ -479,7 +479,7 @@ test "the archive's pictures take a note and come back, in 8 and 16 bits" with s
   })
 }
 
-test "the archive's converted picture gives its note, and its turned one doesn't" with scenarios {
+test "a note survives conversion to TIFF, but not a swap of width and height" with scenarios {
   with_samples(archive_tiffs, () => {
     expect run_command("extract converted.tif --restore back.tif")
       == CommandResult { stdout: "SF 77" }
@@ -491,7 +491,7 @@ test "the archive's converted picture gives its note, and its turned one doesn't
   })
 }
 
-test "the archive's overlapping and compressed pictures are refused" with scenarios {
+test "a TIFF with overlapping or compressed pixels is refused" with scenarios {
   (name, word) = each(("overlapping.tif", "damaged"), ("lzw.tif", "compressed"))
   with_samples(archive_tiffs, () => {
     outcome = run_command("embed {name} marked.tif --note 'SF 9'")
@@ -633,7 +633,7 @@ test "a note or a file that's called --replace doesn't count as the option" with
 
 const notes_to_replace = embed "../test/samples/notes-to-replace/"
 
-test "the owner's wrong number is replaced, and leaves no trace" with scenarios {
+test "a replaced note leaves no trace" with scenarios {
   with_samples(notes_to_replace, () => {
     expect run_command("embed long-note.pgm right.pgm --replace --note 'SF 1042'")
       == CommandResult { stdout: "removed a note of 36 bytes\nembedded 7 bytes at threshold 2\n" }
@@ -645,7 +645,7 @@ test "the owner's wrong number is replaced, and leaves no trace" with scenarios 
   })
 }
 
-test "the owner's scan has the room that it had before its note" with scenarios {
+test "a new note has the room that the picture had before its old one" with scenarios {
   with_samples(notes_to_replace, () => {
     expect run_command(
       "embed little-room.tif fixed.tif --replace --note-file one-byte-too-long.txt"
@@ -655,14 +655,14 @@ test "the owner's scan has the room that it had before its note" with scenarios 
   })
 }
 
-test "the owner's old picture has its note replaced" with scenarios {
+test "an earlier version's note is reported as removed" with scenarios {
   with_samples(notes_to_replace, () => {
     expect run_command("embed earlier-format.pgm new.pgm --replace --note 'SF 7'")
       == CommandResult { stdout: "removed a note of 1 byte\nembedded 4 bytes at threshold 1\n" }
   })
 }
 
-test "the owner's picture with two notes loses just the latest" with scenarios {
+test "a picture with two notes loses just the latest" with scenarios {
   with_samples(notes_to_replace, () => {
     expect run_command("embed two-notes.pgm out.pgm --replace --note 'SF 19'")
       == CommandResult { stdout: "removed a note of 5 bytes\nembedded 5 bytes at threshold 2\n" }
@@ -770,7 +770,7 @@ const edits_after_marking = embed "../test/samples/edits-after-marking/"
 
 const empty_refusal = "the new note is empty, which --replace doesn't allow"
 
-test "an empty note can't replace the owner's find number" with scenarios {
+test "an empty note can't replace a find number" with scenarios {
   with_samples(edits_after_marking, () => {
     expect run_command("embed unedited.pgm right.pgm --replace --note ''")
       == failed(2, empty_refusal)
@@ -798,7 +798,7 @@ test "an empty replacement is refused as such, whatever the picture holds" with 
   })
 }
 
-test "replacing says that it found no note in the owner's turned or brighter picture"
+test "replacing says that it found no note, if turning or brightening has hidden it"
     with scenarios {
   name = each("turned.pgm", "brighter.pgm")
   with_samples(edits_after_marking, () => {
