@@ -4,22 +4,21 @@ import server/scenarios {
   set_disk_fault, start_command, write_file,
 }
 import ./drafts { Draft, Field, Picture, Saving }
-import ./samples { Scene, levels, noise }
 
 // A gentle slope, with a comment before it and a stray byte after it. It has room for 36 bytes.
-fn photograph() -> List<u8> {
+pub fn photograph() -> List<u8> {
   pixels = List.filled_by(40 * 24, at => u8(60 + at / 8))
   concat(["P5\n# trench 4\n40 24\n255\n", pixels, "\n"])
 }
 
-fn with_tool(scene: fn()) {
+pub fn with_tool(scene: fn()) {
   scenarios.run(main, autostart: false, () => {
     write_file("dig.pgm", photograph())
     scene()
   })
 }
 
-fn with_marked_picture(scene: fn()) {
+pub fn with_marked_picture(scene: fn()) {
   with_tool(() => {
     expect run_command("embed dig.pgm marked.pgm --note x").exit_code == 0
     scene()
@@ -27,7 +26,7 @@ fn with_marked_picture(scene: fn()) {
 }
 
 // Adds the files of a folder in test/samples.
-fn with_samples(folder: [(Str, [u8])], scene: fn()) {
+pub fn with_samples(folder: [(Str, [u8])], scene: fn()) {
   with_tool(() => {
     for (name, file) in folder {
       expect read_file_bytes(name) is none
@@ -38,9 +37,9 @@ fn with_samples(folder: [(Str, [u8])], scene: fn()) {
   })
 }
 
-fn contents(name: Str) -> List<u8> { read_file_bytes(name) else panic("it was just written") }
+pub fn contents(name: Str) -> List<u8> { read_file_bytes(name) else panic("it was just written") }
 
-fn failed(exit_code: u8, message: Str) -> CommandResult {
+pub fn failed(exit_code: u8, message: Str) -> CommandResult {
   CommandResult { exit_code, stderr: "picture-notes: {message}\n" }
 }
 
@@ -200,7 +199,7 @@ test "a marked PGM with another value for white is unsupported, and not altered"
 }
 
 // It's 33 by 31.
-const old_picture: [u8] = embed "../test/samples/thresholds/01-marked.pgm"
+pub const old_picture: [u8] = embed "../test/samples/thresholds/01-marked.pgm"
 
 test "an earlier version's picture is read as it always was, whatever its shape" with scenarios {
   (shape, expected) = each(
@@ -325,7 +324,7 @@ test "on an ordinary disk, the next run removes what a killed one left" with sce
 // TIFF
 
 // The slope of `photograph`, which in 16 bits crosses 256.
-fn slope(bits: Int) -> Picture {
+pub fn slope(bits: Int) -> Picture {
   darkest = if bits == 8 { 60 } else { 200 }
   Picture { width: 40, bits, levels: List.filled_by(40 * 24, at => darkest + at / 8) }
 }
@@ -345,7 +344,7 @@ test "a TIFF is known by its first bytes, has the same room, and comes back" (sa
   })
 }
 
-fn picture_in(file: [u8]) -> Picture {
+pub fn picture_in(file: [u8]) -> Picture {
   raster = pgm.find_raster(file)
   levels = file[raster.start..raster.end].map(pixel => Int(pixel))
   Picture { width: raster.shape.width, bits: 8, levels }
@@ -370,7 +369,7 @@ test "an earlier version's picture is still read as a TIFF" (saving: Saving) wit
 }
 
 // Marks a picture in one strip, and returns it as a draft whose tags can be edited.
-fn marked_draft(bits: Int, saving: Saving) -> Draft {
+pub fn marked_draft(bits: Int, saving: Saving) -> Draft {
   draft = slope(bits).saved(saving)
   write_file("dig.tif", draft.bytes())
   expect run_command("embed dig.tif marked.tif --note x").exit_code == 0
@@ -500,117 +499,6 @@ test "a TIFF with overlapping or compressed pixels is refused" with scenarios {
   })
 }
 
-// Replacing a note
-
-fn replace_in(name: Str) -> CommandResult { run_command("embed {name} fixed --replace --note y") }
-
-test "a replaced note's size is reported, and the new one comes out with the original"
-    with scenarios {
-  (size, words) = each((0, "0 bytes"), (1, "1 byte"), (1200, "1,200 bytes"))
-  flat = concat(["P5 200 100 255\n", List.filled(200 * 100, u8(90))])
-  with_tool(() => {
-    write_file("flat.pgm", flat)
-    expect run_command("embed flat.pgm wrong --note '{"x".repeat(size)}'").exit_code == 0
-    expect replace_in("wrong")
-      == CommandResult { stdout: "removed a note of {words}\nembedded 1 byte at threshold 1\n" }
-    expect run_command("extract fixed --restore back") == CommandResult { stdout: "y" }
-    expect contents("back") == flat
-  })
-}
-
-// Returns the scene as a PGM, or as a TIFF of either depth, or none if it hasn't a whole row.
-fn file_of(scene: Scene, saving: Saving) -> List<u8>? {
-  kind = each("PGM", "8-bit TIFF", "16-bit TIFF")
-  bits = if kind == "16-bit TIFF" { 16 } else { 8 }
-  all = if bits == 8 { levels(scene.pixels()) } else { levels(scene.deep_pixels()) }
-  height = all.size / 33
-  if height == 0 { return none }
-  if kind == "PGM" { return concat(["P5 33 {height} 255\n", scene.pixels()]) }
-  Picture { width: 33, bits, levels: all[..33 * height] }.saved(saving).bytes()
-}
-
-type NoteSize = Int where 0 <= it <= 64
-type EarlierSizes = List<NoteSize> where it.size <= 2
-
-// The earlier notes go in first. Any of the notes may not fit.
-test "replacing gives what marking the picture before its latest note would" (
-  scene: Scene,
-  saving: Saving,
-  earlier: EarlierSizes,
-  size: NoteSize,
-) with scenarios {
-  original = file_of(scene, saving) else return
-  with_tool(() => {
-    var before = copy original, removed = "found no note to remove\n"
-    write_file("picture", original)
-    for at, earlier_size in earlier {
-      write_file("note", noise(u16(at), earlier_size))
-      if run_command("embed picture marked{at} --note-file note").exit_code == 1 { continue }
-      before = contents("picture")
-      removed = "removed a note of {earlier_size.with_noun("byte", "bytes")}\n"
-      write_file("picture", contents("marked{at}"))
-    }
-
-    write_file("before", before)
-    write_file("note", noise(scene.seed, size))
-    if size == 0 {
-      expect run_command("embed picture fixed --note-file note --replace")
-        == failed(2, empty_refusal)
-      expect read_file_bytes("fixed") is none
-      return
-    }
-
-    var expected = run_command("embed before expected --note-file note")
-    if expected.exit_code == 0 { expected.stdout = removed + expected.stdout }
-    expect run_command("embed picture fixed --note-file note --replace") == expected
-    expect read_file_bytes("fixed") == read_file_bytes("expected")
-  })
-}
-
-test "an earlier version's note is replaced by one in today's format" (saving: Saving)
-    with scenarios {
-  with_tool(() => {
-    write_file("old", each(copy old_picture, picture_in(old_picture).saved(saving).bytes()))
-    expect run_command("extract old --restore back").exit_code == 0
-    usual = run_command("embed back expected --note y").stdout
-    expect replace_in("old") == CommandResult { stdout: "removed a note of 17 bytes\n{usual}" }
-    expect contents("fixed") == contents("expected")
-  })
-}
-
-test "an altered picture's note can't be replaced, but it can be marked over" with scenarios {
-  with_marked_picture(() => {
-    marked = contents("marked.pgm")
-    var retouched = copy marked, draft = marked_draft(16, Saving {})
-    retouched[retouched.size - 2] += 1
-    draft.body[draft.body.size - 1] ^= 1
-    turned = concat(["P5 24 40 255\n", marked[pgm.find_raster(marked).start..]])
-    write_file("edited", each(retouched, turned, draft.bytes()))
-    expect replace_in("edited") == failed(1, "edited: it has been altered since it was marked")
-    expect read_file_bytes("fixed") is none
-    expect run_command("embed edited fixed --note y").exit_code == 0
-  })
-}
-
-test "replacing refuses a picture that's cut short as extracting does" with scenarios {
-  with_marked_picture(() => {
-    write_file("cut", contents("marked.pgm")[..500])
-    expect replace_in("cut") == failed(1, "cut: it has been altered since it was marked")
-    write_file("cut", photograph()[..500])
-    expect replace_in("cut") == failed(2, "cut: it has fewer pixels than its header says")
-    expect read_file_bytes("fixed") is none
-  })
-}
-
-test "replacing overwrites nothing, and then reports no removal" with scenarios {
-  with_marked_picture(() => {
-    marked = contents("marked.pgm")
-    expect run_command("embed marked.pgm marked.pgm --replace --note y")
-      == failed(3, "marked.pgm: it already exists")
-    expect contents("marked.pgm") == marked
-  })
-}
-
 test "--replace takes no value, and isn't for extract" with scenarios {
   (arguments, message) = each(
     ("embed marked.pgm out --note y --replace=true", "--replace doesn't take a value"),
@@ -628,194 +516,5 @@ test "a note or a file that's called --replace doesn't count as the option" with
     expect run_command("embed --replace --note=--replace marked.pgm -- --replace")
       == CommandResult { stdout: "removed a note of 1 byte\nembedded 9 bytes at threshold 1\n" }
     expect run_command("extract -- --replace") == CommandResult { stdout: "--replace" }
-  })
-}
-
-const notes_to_replace = embed "../test/samples/notes-to-replace/"
-
-test "a replaced note leaves no trace" with scenarios {
-  with_samples(notes_to_replace, () => {
-    expect run_command("embed long-note.pgm right.pgm --replace --note 'SF 1042'")
-      == CommandResult { stdout: "removed a note of 36 bytes\nembedded 7 bytes at threshold 2\n" }
-    expect run_command("extract right.pgm --restore back.pgm")
-      == CommandResult { stdout: "SF 1042" }
-    expect run_command("embed back.pgm again.pgm --note 'SF 1042' --replace")
-      == CommandResult { stdout: "found no note to remove\nembedded 7 bytes at threshold 2\n" }
-    expect contents("again.pgm") == contents("right.pgm")
-  })
-}
-
-test "a new note has the room that the picture had before its old one" with scenarios {
-  with_samples(notes_to_replace, () => {
-    expect run_command(
-      "embed little-room.tif fixed.tif --replace --note-file one-byte-too-long.txt"
-    ) == failed(1, "the note won't fit: it has 21 bytes, and this picture has room for 20")
-    expect run_command("embed little-room.tif fixed.tif --replace --note 'SF 78, pin, trench 2'")
-      == CommandResult { stdout: "removed a note of 15 bytes\nembedded 20 bytes at threshold 32\n" }
-  })
-}
-
-test "an earlier version's note is reported as removed" with scenarios {
-  with_samples(notes_to_replace, () => {
-    expect run_command("embed earlier-format.pgm new.pgm --replace --note 'SF 7'")
-      == CommandResult { stdout: "removed a note of 1 byte\nembedded 4 bytes at threshold 1\n" }
-  })
-}
-
-test "a picture with two notes loses just the latest" with scenarios {
-  with_samples(notes_to_replace, () => {
-    expect run_command("embed two-notes.pgm out.pgm --replace --note 'SF 19'")
-      == CommandResult { stdout: "removed a note of 5 bytes\nembedded 5 bytes at threshold 2\n" }
-    expect run_command("extract out.pgm --restore once.pgm") == CommandResult { stdout: "SF 19" }
-    expect run_command("extract two-notes.pgm --restore expected.pgm").exit_code == 0
-    expect contents("once.pgm") == contents("expected.pgm")
-    expect run_command("extract once.pgm").exit_code == 0
-
-    expect run_command("embed two-notes.pgm other.pgm --replace --replace --note 'SF 19'")
-      == failed(2, "--replace was given twice (see --help)")
-  })
-}
-
-// Thumbnails
-
-const thumbnail_refusal = "this TIFF isn't supported: its first picture is a thumbnail"
-
-test "a TIFF whose thumbnail comes first is refused" with scenarios {
-  thumbnail = Picture { width: 32, bits: 8, levels: List.filled(32 * 32, 90) }.saved()
-  labelled = each(thumbnail.setting(254, [1]), thumbnail.setting(255, [2]))
-  option = each("", "--replace")
-  with_tool(() => {
-    write_file("a.tif", concat([labelled.bytes(), "the photograph"]))
-    expect run_command("embed a.tif out --note 'SF 9' {option}")
-      == failed(2, "a.tif: {thumbnail_refusal}")
-    expect read_file_bytes("out") is none
-  })
-}
-
-// TIFF's types of whole number.
-table Whole | kind: Int | size: Int {
-  byte      | 1         | 1
-  short     | 3         | 2
-  long      | 4         | 4
-  sbyte     | 6         | 1
-  sshort    | 8         | 2
-  slong     | 9         | 4
-  long8     | 16        | 8
-  slong8    | 17        | 8
-}
-
-// The tags are NewSubfileType, SubfileType and the one before them, which means nothing.
-data Label { tag: Int where 253 <= it <= 255, value: Int where 0 <= it <= 7, whole: Whole }
-
-type Labels = List<Label> where it.size <= 3
-
-fn with_labels(draft: Draft, labels: [Label]) -> List<u8> {
-  fields = labels.map(label => {
-    Field { tag: label.tag, values: [label.value], kind: label.whole.kind, size: label.whole.size }
-  })
-
-  Draft { ..draft, fields: fields + draft.fields }.bytes()
-}
-
-test "labels only decide whether a picture may be marked, and a reduced copy never is" (
-  labels: Labels,
-  saving: Saving,
-) with scenarios {
-  bits = each(8, 16)
-  is_reduced = labels.any(label => (label.tag, label.value) is (254, 1 | 3 | 5 | 7) | (255, 2))
-  with_tool(() => {
-    original = with_labels(slope(bits).saved(saving), labels)
-    marked = with_labels(marked_draft(bits, saving), labels)
-    write_file("original", original)
-    write_file("marked", marked)
-    expect run_command("extract marked --restore back") == CommandResult { stdout: "x" }
-    expect contents("back") == original
-
-    for at, (name, option) in [
-      ("original", ""),
-      ("original", "--replace"),
-      ("marked", "--replace"),
-    ] {
-      outcome = run_command("embed {name} out{at} --note x {option}")
-      if is_reduced {
-        expect outcome == failed(2, "{name}: {thumbnail_refusal}")
-        expect read_file_bytes("out{at}") is none
-      } else {
-        expect outcome.exit_code == 0 and contents("out{at}") == marked
-      }
-    }
-  })
-}
-
-test "a thumbnail is named, whatever else is wrong with it" with scenarios {
-  with_tool(() => {
-    marked = marked_draft(8, Saving {}).setting(254, [1])
-    (draft, others) = each(
-      (marked.setting(256, [39]), ""),
-      (marked.setting(259, [7]).setting(322, [16]), "; it's compressed; it's tiled"),
-      (marked.without(256), ""),
-      (marked.setting(259, []), ""),
-    )
-    write_file("a.tif", draft.bytes())
-    for option in ["", "--replace"] {
-      expect run_command("embed a.tif out --note y {option}")
-        == failed(2, "a.tif: {thumbnail_refusal}{others}")
-    }
-  })
-}
-
-// Corrections that go wrong
-
-const edits_after_marking = embed "../test/samples/edits-after-marking/"
-
-const empty_refusal = "the new note is empty, which --replace doesn't allow"
-
-test "an empty note can't replace a find number" with scenarios {
-  with_samples(edits_after_marking, () => {
-    expect run_command("embed unedited.pgm right.pgm --replace --note ''")
-      == failed(2, empty_refusal)
-    expect run_command("embed unedited.pgm right.pgm --replace --note 'SF 1042'")
-      == CommandResult { stdout: "removed a note of 7 bytes\nembedded 7 bytes at threshold 1\n" }
-  })
-}
-
-test "an empty note's file is only refused with --replace" with scenarios {
-  with_samples(edits_after_marking, () => {
-    write_file("nothing.txt", "")
-    expect run_command("embed unmarked.pgm out.pgm --replace --note-file nothing.txt")
-      == failed(2, empty_refusal)
-    expect run_command("embed unmarked.pgm out.pgm --note-file nothing.txt")
-      == CommandResult { stdout: "embedded 0 bytes at threshold 1\n" }
-  })
-}
-
-test "an empty replacement is refused as such, whatever the picture holds" with scenarios {
-  with_marked_picture(() => {
-    marked = contents("marked.pgm")
-    write_file("a", each(marked[..500], old_picture, "P5 1 1 255\na".bytes, "II+\0".bytes))
-    expect run_command("embed a out --replace --note=") == failed(2, empty_refusal)
-    expect read_file_bytes("out") is none
-  })
-}
-
-test "replacing says that it found no note, if turning or brightening has hidden it"
-    with scenarios {
-  name = each("turned.pgm", "brighter.pgm")
-  with_samples(edits_after_marking, () => {
-    expect run_command("embed {name} right.pgm --replace --note 'SF 1042'")
-      == CommandResult { stdout: "found no note to remove\nembedded 7 bytes at threshold 2\n" }
-  })
-}
-
-test "a correction that isn't saved says nothing of the old note" with scenarios {
-  with_samples(edits_after_marking, () => {
-    write_file("long.txt", "SF 1042, trench 4, context 1107, rim ")
-    expect run_command("embed brighter.pgm right.pgm --replace --note-file long.txt")
-      == failed(1, "the note won't fit: it has 37 bytes, and this picture has room for 36")
-    expect run_command("embed retouched.pgm right.pgm --replace --note 'SF 1042'")
-      == failed(1, "retouched.pgm: it has been altered since it was marked")
-    expect read_file_bytes("right.pgm") is none
-    expect run_command("embed turned.pgm unmarked.pgm --replace --note 'SF 1042'")
-      == failed(3, "unmarked.pgm: it already exists")
   })
 }
