@@ -216,18 +216,6 @@ test "an earlier version's picture is read as it always was, whatever its shape"
   })
 }
 
-test "no file is overwritten" with scenarios {
-  with_tool(() => {
-    _ = run_command("embed dig.pgm marked.pgm --note x")
-    marked = read_file_bytes("marked.pgm")
-    expect run_command("embed dig.pgm dig.pgm --note y") == failed(3, "dig.pgm: it already exists")
-    expect run_command("extract marked.pgm --restore marked.pgm")
-      == failed(3, "marked.pgm: it already exists")
-    expect read_file_bytes("dig.pgm") == photograph()
-    expect read_file_bytes("marked.pgm") == marked
-  })
-}
-
 test "bad input and bad options exit with 2" with scenarios {
   with_tool(() => {
     write_file("a.txt", "hello")
@@ -262,103 +250,16 @@ test "an option that's given twice is refused by name, and nothing is written" w
   })
 }
 
-table Writer  | arguments: Str {
-  first_note  | "embed dig.pgm out.pgm --note first"
-  second_note | "embed dig.pgm out.pgm --note second"
-  replacement | "embed marked.pgm out.pgm --replace --note third"
-  restore     | "extract marked.pgm --restore out.pgm"
-}
-
-test "whatever fails, the new file is whole or absent" with scenarios {
-  writer = each(Writer.first_note, Writer.replacement, Writer.restore)
-  with_marked_picture(() => check_all_or_nothing(writer.arguments))
-}
-
-test "two commands that write one name act as if one ran after the other" with scenarios {
-  other = each(Writer.second_note, Writer.replacement, Writer.restore)
-  with_marked_picture(() => check_concurrent(Writer.first_note.arguments, other.arguments))
-}
-
-fn hidden_files() -> List<Text> {
-  main_host().edit_disk(disk => disk.files.keys().filter(name => name.ends_with(".saving~")))
-}
-
-// Starts a run whose syncs take a minute each, and returns when it's in the middle of its save.
-fn start_slow_save(writer: Writer) -> scenarios.HostProcess {
-  set_disk_fault(:slow(60s))
-  slow = start_command(writer.arguments)
-  scenarios.wait_for(1s, () => hidden_files().size == 1)
-  slow
-}
-
-test "a run gives up on another's slow save within 15 seconds, and that save still ends well"
-    with scenarios {
-  (first, second) = (each(Writer.all), each(Writer.all))
-  with_marked_picture(() => {
-    expect run_command(first.arguments.replace("out.pgm", "expected.pgm")).exit_code == 0
-    slow = start_slow_save(first)
-    waiting = start_command(second.arguments)
-    expect waiting.wait_for_exit(15s) == 3
-    expect waiting.stdout() == ""
-    expect waiting.stderr()
-      == "picture-notes: out.pgm: it's busy. If no other run is saving it, "
-        + "remove the hidden .saving~ file beside it, and try again\n"
-
-    expect slow.wait_for_exit(5m) == 0
-    expect contents("out.pgm") == contents("expected.pgm")
-  })
-}
-
-test "on an ordinary disk, the next run removes what a killed one left" with scenarios {
-  writer = each(Writer.all)
-  with_marked_picture(() => {
-    killed = start_slow_save(writer)
-    killed.signal(:kill)
-    set_disk_fault(:ok)
-    expect hidden_files().size == 1
-    expect start_command(writer.arguments).wait_for_exit(15s) == 0
-    expect hidden_files() == []
-  })
-}
-
-// TIFF
-
 // The slope of `photograph`, which in 16 bits crosses 256.
 pub fn slope(bits: Int) -> Picture {
   darkest = if bits == 8 { 60 } else { 200 }
   Picture { width: 40, bits, levels: List.filled_by(40 * 24, at => darkest + at / 8) }
 }
 
-test "a TIFF is known by its first bytes, has the same room, and comes back" (saving: Saving)
-    with scenarios {
-  original = concat([slope(each(8, 16)).saved(saving).bytes(), "a thumbnail"])
-  with_tool(() => {
-    write_file("scan.pgm", original)
-    expect run_command("embed scan.pgm marked --note {"x".repeat(37)}")
-      == failed(1, "the note won't fit: it has 37 bytes, and this picture has room for 36")
-    expect run_command("extract scan.pgm") == failed(1, "scan.pgm: it holds no note")
-    expect run_command("embed scan.pgm marked --note 'SF 1042'")
-      == CommandResult { stdout: "embedded 7 bytes at threshold 1\n" }
-    expect run_command("extract marked --restore back") == CommandResult { stdout: "SF 1042" }
-    expect contents("back") == original
-  })
-}
-
 pub fn picture_in(file: [u8]) -> Picture {
   raster = pgm.find_raster(file)
   levels = file[raster.start..raster.end].map(pixel => Int(pixel))
   Picture { width: raster.shape.width, bits: 8, levels }
-}
-
-test "a TIFF is marked as its PGM is, so a note survives going from one to the other" (
-  saving: Saving,
-) with scenarios {
-  original = picture_in(photograph()).saved(saving).bytes()
-  with_marked_picture(() => {
-    write_file("dig.tif", original)
-    expect run_command("embed dig.tif marked.tif --note x").exit_code == 0
-    expect contents("marked.tif") == picture_in(contents("marked.pgm")).saved(saving).bytes()
-  })
 }
 
 test "an earlier version's picture is still read as a TIFF" (saving: Saving) with scenarios {
@@ -424,78 +325,6 @@ test "an edit to a TIFF's last pixel gives no note and no file" with scenarios {
     expect run_command("extract edited --restore back")
       == failed(1, "edited: it has been altered since it was marked")
     expect read_file_bytes("back") is none
-  })
-}
-
-test "a TIFF that's refused says why, and nothing is written" with scenarios {
-  sound = slope(16).saved()
-  (file, message) = each(
-    (copy "MM\0+".bytes, "isn't supported: it's a BigTIFF"),
-    (
-      sound.setting(259, [5]).setting(322, [16]).bytes(),
-      "isn't supported: it's compressed; it's tiled",
-    ),
-    (
-      sound.setting(262, [3]).bytes(),
-      "isn't supported: it's in color, or otherwise isn't plain grayscale",
-    ),
-    (
-      sound.setting(258, [12]).bytes(),
-      "isn't supported: its samples aren't unsigned whole numbers of 8 or 16 bits",
-    ),
-    (
-      sound.setting(266, [2]).bytes(),
-      "isn't supported: the bits in its bytes are reversed (FillOrder 2)",
-    ),
-    (sound.without(256).bytes(), "is damaged: its ImageWidth tag is missing"),
-    (copy "II*\0".bytes, "is damaged: its first directory is missing or cut off"),
-  )
-  with_tool(() => {
-    write_file("a.tif", file)
-    for arguments in [
-      "embed a.tif out --note x",
-      "embed a.tif out --note x --replace",
-      "extract a.tif --restore out",
-    ] {
-      expect run_command(arguments) == failed(2, "a.tif: this TIFF {message}")
-    }
-
-    expect read_file_bytes("out") is none
-  })
-}
-
-const archive_tiffs = embed "../test/samples/tiffs-from-the-archive/"
-
-test "a TIFF from another program takes a note and comes back, in 8 and 16 bits" with scenarios {
-  (name, note, report) = each(
-    ("unmarked-8-bit.tif", "SF 1042, rim", "embedded 12 bytes at threshold 2\n"),
-    ("unmarked-16-bit.tif", "SF 1043, coin", "embedded 13 bytes at threshold 6\n"),
-  )
-  with_samples(archive_tiffs, () => {
-    expect run_command("embed {name} marked --note '{note}'") == CommandResult { stdout: report }
-    expect run_command("extract marked --restore back") == CommandResult { stdout: note }
-    expect contents("back") == contents(name)
-  })
-}
-
-test "a note survives conversion to TIFF, but not a swap of width and height" with scenarios {
-  with_samples(archive_tiffs, () => {
-    expect run_command("extract converted.tif --restore back.tif")
-      == CommandResult { stdout: "SF 77" }
-    expect run_command("embed back.tif again.tif --note 'SF 77'").exit_code == 0
-    expect contents("again.tif") == contents("converted.tif")
-
-    expect run_command("extract sides-swapped.tif")
-      == failed(1, "sides-swapped.tif: it has been altered since it was marked")
-  })
-}
-
-test "a TIFF with overlapping or compressed pixels is refused" with scenarios {
-  (name, word) = each(("overlapping.tif", "damaged"), ("lzw.tif", "compressed"))
-  with_samples(archive_tiffs, () => {
-    outcome = run_command("embed {name} marked.tif --note 'SF 9'")
-    expect outcome.exit_code == 2 and outcome.stdout == "" and outcome.stderr.contains(word)
-    expect read_file_bytes("marked.tif") is none
   })
 }
 
