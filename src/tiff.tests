@@ -82,6 +82,43 @@ test "a needed tag can't be given twice, be empty or be text" {
     .plus(Field { ..field, kind: 2, size: 1 })) fails Damage.bad_value(tag)
 }
 
+// A field of one of TIFF's types, or of the unknown ones 0, 14, 15 and 19.
+fn typed(tag: Int, kind: Int, values: [Int]) -> Field {
+  sizes = [1, 1, 1, 2, 4, 8, 1, 1, 2, 4, 8, 4, 8, 4, 1, 1, 8, 8, 8, 1]
+  Field { tag, values, kind, size: sizes[kind] }
+}
+
+test "a needed tag can only be a BYTE, a SHORT or a LONG" {
+  kind = each(0..=19)
+  draft = sound().without(256).plus(typed(256, kind, [4]))
+  if kind is 1 | 3 | 4 {
+    expect strips_of(draft) == strips_of(sound())
+  } else {
+    expect strips_of(draft) fails Damage.bad_value(:width)
+  }
+}
+
+test "FillOrder only counts as one BYTE, SHORT or LONG" {
+  (kind, count) = (each(0..=19), each(0, 1, 2, 5))
+  expect features_of(sound().plus(typed(266, kind, List.filled(count, 2))))
+    == if count == 1 and kind is 1 | 3 | 4 { [:reversed_bits] } else { [] }
+}
+
+test "each of the four tile tags counts, whatever it holds" {
+  (tag, kind, count) = (each(321..=326), each(0..=19), each(0, 1))
+  expect features_of(sound().plus(typed(tag, kind, List.filled(count, 0))))
+    == if 322 <= tag <= 325 { [:tiled] } else { [] }
+}
+
+test "a thumbnail's label is the first value of any type of whole number" {
+  (tag, label) = each((254, 1), (255, 2))
+  kind = each(0..=19)
+  values: List<Int> = each([label], [label, 0], [0, label], [])
+  draft = Draft { ..sound(), is_big_endian: each(false, true) }.plus(typed(tag, kind, values))
+  expect is_thumbnail(draft.bytes())
+    == (values.first() == label and kind is 1 | 3 | 4 | 6 | 8 | 9 | 16 | 17)
+}
+
 test "a side or a count is one number, above 0" {
   tag = each(Tag.width, Tag.height, Tag.rows_per_strip, Tag.samples)
   expect strips_of(sound().setting(tag.code, [0])) fails Damage.bad_value(tag)

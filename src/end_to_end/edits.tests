@@ -90,6 +90,16 @@ test "a marked picture that's cut short has been altered, but an unmarked one is
   })
 }
 
+test "without --replace, embed takes a marked picture that's cut short as bad input"
+    with scenarios {
+  with_marked_picture(() => {
+    write_file("cut.pgm", contents("marked.pgm")[..600])
+    expect run_command("embed cut.pgm out.pgm --note 'SF 312'")
+      == failed(2, "cut.pgm: it has fewer pixels than its header says")
+    expect read_file_bytes("out.pgm") is none
+  })
+}
+
 test "a marked PGM with another value for white is unsupported, and not altered" with scenarios {
   with_marked_picture(() => {
     expect extract_with_header("P5 40 24 254\n")

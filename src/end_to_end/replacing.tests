@@ -157,6 +157,15 @@ test "replacing refuses a picture that's cut short as extracting does" with scen
   })
 }
 
+test "replacing refuses a marked picture whose height is now 0 as altered" with scenarios {
+  with_marked_picture(() => {
+    marked = contents("marked.pgm")
+    write_file("flat", concat(["P5\n40 0\n255\n", marked[pgm.find_raster(marked).start..]]))
+    expect replace_in("flat") == failed(1, "flat: it has been altered since it was marked")
+    expect read_file_bytes("fixed") is none
+  })
+}
+
 test "replacing says that it found no note, if turning or brightening has hidden it"
     with scenarios {
   name = each("turned.pgm", "brighter.pgm")

@@ -1,6 +1,6 @@
 // Marking and restoring TIFFs, and refusing those that aren't supported.
 import server/scenarios { CommandResult, read_file_bytes, run_command, write_file }
-import ../drafts { Saving }
+import ../drafts { Field, Saving }
 import ../main {
   contents, failed, marked_draft, photograph, picture_in, slope, with_marked_picture, with_samples,
   with_tool,
@@ -55,6 +55,15 @@ test "a note survives conversion to TIFF, but not a swap of width and height" wi
 
     expect run_command("extract sides-swapped.tif")
       == failed(1, "sides-swapped.tif: it has been altered since it was marked")
+  })
+}
+
+test "a TIFF whose FillOrder of 2 is signed is marked" with scenarios {
+  signed = slope(8).saved().plus(Field { tag: 266, values: [2], kind: 8, size: 2 })
+  with_tool(() => {
+    write_file("signed.tif", signed.bytes())
+    expect run_command("embed signed.tif marked.tif --note 'SF 313'")
+      == CommandResult { stdout: "embedded 6 bytes at threshold 1\n" }
   })
 }
 
