@@ -25,6 +25,18 @@ inline fn Order.load_u32(self, bytes: [u8], at: Size) -> u32 {
   if self is :little_endian { bytes.load_le32(at) } else { bytes.load_be32(at) }
 }
 
+// Reads an unsigned number of 1, 2, 4 or 8 bytes.
+inline fn Order.load(self, bytes: [u8], at: Size, size: u8) -> u64 {
+  require size is 1 | 2 | 4 | 8, at + size <= bytes.size
+
+  match size {
+    1 => bytes[at]
+    2 => @load_u16(bytes, at)
+    4 => @load_u32(bytes, at)
+    else => if self is :little_endian { bytes.load_le64(at) } else { bytes.load_be64(at) }
+  }
+}
+
 // `value` is none if it runs past the file's end.
 pub data Entry { tag: u16, kind: u16, span: Span, value: [u8]? }
 
@@ -80,29 +92,29 @@ table item_size(kind: u16) -> u8 {
   else                     => 0
 }
 
-// Returns none unless the value is in the file, and made of BYTEs, SHORTs or LONGs.
+// Returns none unless the value is in the file, and made of BYTEs, SHORTs or LONGs. It's strict,
+// since these numbers say which bytes get changed, and TIFF 6.0 allows them no other type.
 pub fn Entry.numbers(self, order: Order) -> List<u32>? {
   bytes = try @value
-  match @kind {
-    1 => bytes.map(byte => u32(byte))
-    3 => List.filled_by(bytes.size / 2, index => u32(order.load_u16(bytes, 2 * index)))
-    4 => List.filled_by(bytes.size / 4, index => order.load_u32(bytes, 4 * index))
-    else => none
-  }
+  if not is_classic_unsigned(@kind) { return none }
+  size = item_size(@kind)
+  List.filled_by(bytes.size / size, index => u32(order.load(bytes, size * index, size)))
 }
 
-// The first value, if it's any type of whole number. A signed one is read as if it weren't.
+// The first value, if it's any type of whole number. A signed one is read as if it weren't. It's
+// lenient, since it reads a thumbnail's label, and a missed label would let the thumbnail be
+// marked.
 pub fn Entry.first_number(self, order: Order) -> u64? {
   bytes = try @value
-  is_little = order is :little_endian
-  match @kind {
-    1 | 6 => try bytes.first()
-    3 | 8 => try if is_little { bytes.le16(0) } else { bytes.be16(0) }
-    4 | 9 => try if is_little { bytes.le32(0) } else { bytes.be32(0) }
-    16 | 17 => if is_little { bytes.le64(0) } else { bytes.be64(0) }
-    else => none
-  }
+  size = item_size(@kind)
+  if is_whole(@kind) and size <= bytes.size { order.load(bytes, 0, size) } else { none }
 }
+
+// BYTE, SHORT and LONG.
+fn is_classic_unsigned(kind: u16) -> Bool { kind is 1 | 3 | 4 }
+
+// Those, and SBYTE, SSHORT, SLONG, LONG8 and SLONG8.
+fn is_whole(kind: u16) -> Bool { is_classic_unsigned(kind) or kind is 6 | 8 | 9 | 16 | 17 }
 
 // Where the header, the directory and its tags' values are.
 pub fn Directory.spans(self) -> List<Span> {

@@ -30,19 +30,30 @@ pub spec fn Layout.is_sound(self, file_size: Int) -> Bool {
     and @byte_count == @shape.width * @shape.height * @depth.pixel_size
 }
 
-// The tags that are needed, with their defaults in TIFF 6.0.
-pub table Tag    | code: u16 | title: Str                  | if_missing: u32? {
-  width          | 256       | "ImageWidth"                | none
-  height         | 257       | "ImageLength"               | none
-  bits           | 258       | "BitsPerSample"             | 1
-  compression    | 259       | "Compression"               | 1
-  photometric    | 262       | "PhotometricInterpretation" | none
-  strip_offsets  | 273       | "StripOffsets"              | none
-  samples        | 277       | "SamplesPerPixel"           | 1
-  rows_per_strip | 278       | "RowsPerStrip"              | 0xffff_ffff
-  strip_sizes    | 279       | "StripByteCounts"           | none
-  sample_format  | 339       | "SampleFormat"              | 1
+// Every tag that's looked at. Those down to SampleFormat are needed to find the pixels, so one that
+// can't be read is damage, and `if_missing` is its default in TIFF 6.0. The rest can only rule a
+// picture out, so they have no default, and are never damage.
+pub table Tag      | code: u16 | title: Str                  | if_missing: u32? {
+  width            | 256       | "ImageWidth"                | none
+  height           | 257       | "ImageLength"               | none
+  bits             | 258       | "BitsPerSample"             | 1
+  compression      | 259       | "Compression"               | 1
+  photometric      | 262       | "PhotometricInterpretation" | none
+  strip_offsets    | 273       | "StripOffsets"              | none
+  samples          | 277       | "SamplesPerPixel"           | 1
+  rows_per_strip   | 278       | "RowsPerStrip"              | 0xffff_ffff
+  strip_sizes      | 279       | "StripByteCounts"           | none
+  sample_format    | 339       | "SampleFormat"              | 1
+  new_subfile_type | 254       | "NewSubfileType"            | none
+  subfile_type     | 255       | "SubfileType"               | none
+  fill_order       | 266       | "FillOrder"                 | none
+  tile_width       | 322       | "TileWidth"                 | none
+  tile_height      | 323       | "TileLength"                | none
+  tile_offsets     | 324       | "TileOffsets"               | none
+  tile_sizes       | 325       | "TileByteCounts"            | none
 }
+
+const tile_tags = [Tag.tile_width, Tag.tile_height, Tag.tile_offsets, Tag.tile_sizes]
 
 pub table Feature | message: Str {
   big_tiff        | "it's a BigTIFF"
@@ -154,7 +165,9 @@ fn unsupported_features(directory: Directory) -> List<Feature> fails Damage {
     features.push(:color)
   }
 
-  if directory.entries.any(entry => entry.tag is 322..=325) { features.push(:tiled) }
+  if directory.entries.any(entry => tile_tags.any(tag => entry.tag == tag.code)) {
+    features.push(:tiled)
+  }
 
   // These two tags have a value for each sample.
   if numbers(directory, :bits).any(bits => bits != 8 and bits != 16)
@@ -170,8 +183,9 @@ fn unsupported_features(directory: Directory) -> List<Feature> fails Damage {
 }
 
 // With FillOrder 2, a viewer would show a change to a byte's lowest bit as one to its highest.
+// The size is tested first, so that a long value is never decoded.
 fn reverses_bits(entry: directories.Entry, order: Order) -> Bool {
-  entry.tag == 266 and entry.span.size() <= 4 and entry.numbers(order) is some([2])
+  entry.tag == Tag.fill_order.code and entry.span.size() <= 4 and entry.numbers(order) is some([2])
 }
 
 // A thumbnail mustn't take the photograph's note. This isn't part of `find_layout`, since one that
@@ -194,11 +208,8 @@ pub fn is_thumbnail(file: [u8]) -> Bool {
 
 fn labels_reduced_copy(entry: directories.Entry, order: Order) -> Bool {
   value = entry.first_number(order) else return false
-  match entry.tag {
-    254 => value % 2 == 1  // NewSubfileType
-    255 => value == 2      // SubfileType, which is older
-    else => false
-  }
+  (entry.tag == Tag.new_subfile_type.code and value % 2 == 1)
+    or (entry.tag == Tag.subfile_type.code and value == 2)
 }
 
 // Each strip has `full_size` bytes of pixels, except that the last has whatever is left.
@@ -246,7 +257,7 @@ spec fn has_strip_tags(directory: Directory, full_size: Size, byte_count: Size) 
     and every at, size in sizes { size >= min(full_size, byte_count - at * full_size) }
 }
 
-// A tag's values, or else its default. It's empty if the tag is missing and has no default.
+// A needed tag's values, or else its default. It's empty if the tag is missing and has no default.
 fn numbers(directory: Directory, tag: Tag) -> List<u32> fails Damage {
   if directory.entries.count(entry => entry.tag == tag.code) > 1 { fail :repeated(tag) }
   entry = directory.entries.first_where(entry => entry.tag == tag.code) else {

@@ -73,7 +73,10 @@ test "a needed tag can't be missing" {
 }
 
 test "a needed tag can't be given twice, be empty or be text" {
-  tag = each(Tag.all)
+  tag = each(
+    Tag.width, Tag.height, Tag.bits, Tag.compression, Tag.photometric, Tag.strip_offsets,
+    Tag.samples, Tag.rows_per_strip, Tag.strip_sizes, Tag.sample_format,
+  )
   field = Field { tag: tag.code, values: [1] }
   expect strips_of(sound().plus(field).plus(field)) fails Damage.repeated(tag)
   expect strips_of(sound().setting(tag.code, [])) fails Damage.bad_value(tag)
