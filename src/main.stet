@@ -6,6 +6,7 @@ import ./header
 import ./notes
 import ./pairs { Threshold }
 import ./pgm
+import ./thumbnails
 import ./tiff
 import ./tiff_notes
 
@@ -50,7 +51,7 @@ fn embed(picture: cli.File, marked: cli.File, options: Embed) {
 
   // A thumbnail is never marked.
   claim before io.save_new(_, _) {
-    last read_picture(picture) returned file and not tiff.is_thumbnail(file)
+    last read_picture(picture) returned file and not thumbnails.is_thumbnail(file)
   }
 
   // What's written is the picture that was read, less any note that was taken out, with the new
@@ -134,8 +135,7 @@ fn embed(picture: cli.File, marked: cli.File, options: Embed) {
     fail Failure.bad_input("the new note is empty, which --replace doesn't allow")
   }
 
-  var file = read_picture(picture, is_for_marking: true)
-  refuse_thumbnail(picture, file)
+  var file = read_photograph(picture)
   removed = if options.replace { remove_note(picture, edit file) } else { none }
   threshold = mark(picture, edit file, note) catch notes.WontFit { room } {
     fail Failure.refused("the note won't fit: {describe_room(note.size, room)}")
@@ -283,7 +283,7 @@ fn extract(marked: cli.File, options: Extract) {
   claim before io.save_new(path, _) { options.restore is some(name) and path == name.path() }
   claim if succeeds and options.restore is not none { io.save_new returned _ }
 
-  var file = read_picture(marked, is_for_marking: false)
+  var file = read_picture(marked, start => refuse_by_start(marked, start))
   note = unmark(marked, edit file) catch notes.Unreadable(reason) {
     fail match reason {
       :no_note => Failure.refused("{marked}: it holds no note")
@@ -371,15 +371,29 @@ fn find_layout(name: cli.File, file: [u8]) -> tiff.Layout {
   tiff.find_layout(file) catch problem { fail Failure.bad_input("{name}: {problem}") }
 }
 
-fn refuse_thumbnail(name: cli.File, file: [u8]) {
-  tiff.refuse_thumbnail(file) catch problem { fail Failure.bad_input("{name}: {problem}") }
+// Reads a picture that's to be marked, so it mustn't be a thumbnail.
+fn read_photograph(name: cli.File) -> List<u8> {
+  {
+    // A thumbnail is looked for first, so that it's named whatever else is wrong with it.
+    file = read_picture(name, start => {
+      thumbnails.refuse_by_start(start)
+      refuse_by_start(name, start)
+    })
+
+    // Its tags may have been too far into the file for that.
+    thumbnails.refuse(file)
+    file
+  } catch tiff.Unsupported(problem) {
+    fail Failure.bad_input("{name}: {problem}")
+  }
 }
 
 // How far a picture is read before all of it is. A header that runs past this is checked later.
 const max_start_size = 64 * 1024
 
-// Looks at the first bytes as they arrive, since a file that they rule out may not fit in memory.
-fn read_picture(name: cli.File, is_for_marking: Bool) -> List<u8> {
+// Shows the first bytes to `look` as they arrive, so that it can refuse a file that may not fit in
+// memory. Each call gets all that has come so far.
+fn read_picture<E>(name: cli.File, look: fn([u8]) fails E) -> List<u8> {
   // What's returned is all of the named file, from its first byte.
   claim before io.open(path) { path == name.path() }
   claim before io.File.read_all(file, _) { file.name == name.path().display() }
@@ -396,7 +410,7 @@ fn read_picture(name: cli.File, is_for_marking: Bool) -> List<u8> {
     file = io.open(name.path())
     var input = file.reader(), seen = 0
     while seen < max_start_size and input.fill(seen + 1) > seen {
-      check_start(name, input.buffered(), is_for_marking)
+      look(input.buffered())
       seen = input.buffered().size
     }
 
@@ -408,32 +422,32 @@ fn read_picture(name: cli.File, is_for_marking: Bool) -> List<u8> {
 }
 
 // Refuses a file by its first bytes, if it would be refused in the same way whatever follows them.
-fn check_start(name: cli.File, start: [u8], is_for_marking: Bool) {
+fn refuse_by_start(name: cli.File, start: [u8]) {
   // No picture that the readers accept is refused here, wherever its start ends.
   claim every file: List<u8> {
-    if file.starts_with(start) and is_accepted(file, is_for_marking) { succeeds }
+    if file.starts_with(start) and is_accepted(file) { succeeds }
   } by {
     if tiff.signature_size <= start.size and file.starts_with(start) {
-      tiff.good_start_passes(file, start.size, is_for_marking)
+      tiff.good_start_passes(file, start.size)
       pgm.good_start_passes(file, start.size)
     }
   }
 
   if start.size < tiff.signature_size { return }
   if tiff.has_signature(start) {
-    tiff.check_start(start, is_for_marking) catch problem {
-      fail Failure.bad_input("{name}: {problem}")
-    }
+    tiff.refuse_bad_directory(start) catch problem { fail Failure.bad_input("{name}: {problem}") }
   } else if not may_be_altered(start) {
-    pgm.check_start(start) catch problem { fail Failure.bad_input("{name}: {problem.message}") }
+    pgm.refuse_bad_header(start) catch problem {
+      fail Failure.bad_input("{name}: {problem.message}")
+    }
   }
 }
 
-spec fn is_accepted(file: [u8], is_for_marking: Bool) -> Bool {
+spec fn is_accepted(file: [u8]) -> Bool {
   require file.size <= Size.max_items()
 
   if tiff.has_signature(file) {
-    tiff.find_layout(file) returns _ and not (is_for_marking and tiff.is_thumbnail(file))
+    tiff.find_layout(file) returns _
   } else {
     pgm.find_raster(file) returns _
   }

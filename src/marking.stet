@@ -1,5 +1,5 @@
-// What marking and restoring do to a run of pixels, one pair at a time, and why one undoes the
-// other. Only claims use these words.
+// What marking and restoring do to a run of pixels, one pair at a time. Only claims use these
+// words, and reversal.stet uses them to say why restoring undoes marking.
 import ./blocks { differ_only_in_pairs, lanes, pair_at }
 import ./counting { Test, count, passes }
 import ./dealing { Collector }

@@ -16,6 +16,8 @@ pub spec fn Raster.is_all_that_differs(self, a: [u8], b: [u8]) -> Bool {
     and a[@end..] == b[@end..]
 }
 
+// A header that's cut off is just a damaged one to the user. It's a case of its own for
+// `refuse_bad_header`, which may only have been given a part of a good one.
 pub table Problem | message: LogLine {
   not_pgm         | "it isn't a binary PGM picture (P5) or a TIFF"
   bad_header      | "its PGM header is damaged"
@@ -45,7 +47,7 @@ pub fn find_raster(file: [u8]) -> Raster fails Problem {
 }
 
 // Refuses a file by its first bytes, if it would be refused in the same way whatever follows them.
-pub fn check_start(start: [u8]) fails Problem {
+pub fn refuse_bad_header(start: [u8]) fails Problem {
   _ = find_raster(start) catch :cut_header | :truncated { return }
 }
 
@@ -130,7 +132,7 @@ pub proof fn pixels_decide_nothing(file: [u8], changed: [u8]) {
 // No picture is refused by its first bytes, wherever they end.
 pub proof fn good_start_passes(file: [u8], size: Size) {
   require 2 <= size <= file.size
-  claim if find_raster(file) returns _ { check_start(file[..size]) returns _ }
+  claim if find_raster(file) returns _ { refuse_bad_header(file[..size]) returns _ }
 
   // What's read from the start is what's read from the file.
   spec start = file[..size]

@@ -83,11 +83,11 @@ test "a start is only refused as its whole file is, and a bad header always is" 
   at = position % file.size
   file[at] = each(file[at], '0', '9', ' ', '#', 'x')
   for size in 2..=file.size {
-    check_start(file[..size]) catch problem { expect find_raster(file) fails problem }
+    refuse_bad_header(file[..size]) catch problem { expect find_raster(file) fails problem }
   }
 
   _ = find_raster(file) catch problem {
-    if problem is not (:cut_header | :truncated) { expect check_start(file) fails problem }
+    if problem is not (:cut_header | :truncated) { expect refuse_bad_header(file) fails problem }
     return
   }
 }

@@ -106,7 +106,7 @@ pub const signature_size = 4
 // Whether the file starts as any kind of TIFF does.
 pub fn has_signature(file: [u8]) -> Bool { is_classic(file) or is_big(file) }
 
-fn is_classic(file: [u8]) -> Bool { file.starts_with("II*\0") or file.starts_with("MM\0*") }
+pub fn is_classic(file: [u8]) -> Bool { file.starts_with("II*\0") or file.starts_with("MM\0*") }
 fn is_big(file: [u8]) -> Bool { file.starts_with("II+\0") or file.starts_with("MM\0+") }
 
 // The file has a TIFF's signature.
@@ -126,9 +126,9 @@ pub fn find_layout(file: [u8]) -> Layout fails Unsupported | Damage {
 }
 
 // Refuses a file by its first bytes, if it would be refused in the same way whatever follows them.
-pub fn check_start(start: [u8], is_for_marking: Bool) fails Unsupported | Damage {
+// That takes a BigTIFF's signature or a whole directory. Missing pixels may be still to come.
+pub fn refuse_bad_directory(start: [u8]) fails Unsupported | Damage {
   if is_big(start) or directories.is_settled_by(start) {
-    if is_for_marking { refuse_thumbnail(start) }
     _ = find_layout(start) catch Damage.truncated { return }
   }
 }
@@ -158,7 +158,7 @@ fn layout_of(directory: Directory) -> Layout fails Unsupported | Damage {
   Layout { shape, depth, encoding, strips, byte_count }
 }
 
-fn unsupported_features(directory: Directory) -> List<Feature> fails Damage {
+pub fn unsupported_features(directory: Directory) -> List<Feature> fails Damage {
   var features = List<Feature>()
   if number(directory, :compression) != 1 { features.push(:compressed) }
   if positive(directory, :samples) > 1 or numbers(directory, :photometric).any(kind => kind > 1) {
@@ -186,30 +186,6 @@ fn unsupported_features(directory: Directory) -> List<Feature> fails Damage {
 // The size is tested first, so that a long value is never decoded.
 fn reverses_bits(entry: directories.Entry, order: Order) -> Bool {
   entry.tag == Tag.fill_order.code and entry.span.size() <= 4 and entry.numbers(order) is some([2])
-}
-
-// A thumbnail mustn't take the photograph's note. This isn't part of `find_layout`, since one that
-// an earlier version marked still has to be restored.
-pub fn refuse_thumbnail(file: [u8]) fails Unsupported {
-  claim fails == is_thumbnail(file)
-
-  if is_thumbnail(file) and directories.read(file) is some(directory) {
-    others = unsupported_features(directory) catch _ { [] }
-    fail Unsupported { features: [Feature.thumbnail] + others }
-  }
-}
-
-// Whether the file is a TIFF whose first picture is labelled as a reduced copy of another.
-pub fn is_thumbnail(file: [u8]) -> Bool {
-  is_classic(file)
-    and directories.read(file) is some(directory)
-    and directory.entries.any(entry => labels_reduced_copy(entry, directory.order))
-}
-
-fn labels_reduced_copy(entry: directories.Entry, order: Order) -> Bool {
-  value = entry.first_number(order) else return false
-  (entry.tag == Tag.new_subfile_type.code and value % 2 == 1)
-    or (entry.tag == Tag.subfile_type.code and value == 2)
 }
 
 // Each strip has `full_size` bytes of pixels, except that the last has whatever is left.
@@ -289,11 +265,9 @@ fn positive(directory: Directory, tag: Tag) -> u32 fails Damage {
 }
 
 // No picture is refused by its first bytes, wherever they end.
-pub proof fn good_start_passes(file: [u8], size: Size, is_for_marking: Bool) {
+pub proof fn good_start_passes(file: [u8], size: Size) {
   require signature_size <= size <= file.size
-  claim if find_layout(file) returns _ and not (is_for_marking and is_thumbnail(file)) {
-    check_start(file[..size], is_for_marking) returns _
-  }
+  claim if find_layout(file) returns _ { refuse_bad_directory(file[..size]) returns _ }
 
   if directories.is_settled_by(file[..size]) {
     directories.settled_start_decides(file, size)

@@ -1,4 +1,5 @@
 import ./drafts { Draft, Field, Picture, Saving }
+import ./thumbnails
 
 // It's 4 by 5, in strips of 16, 16 and 8 bytes that follow the header in order.
 fn sound() -> Draft {
@@ -118,7 +119,7 @@ test "a thumbnail's label is the first value of any type of whole number" {
   kind = each(0..=19)
   values: List<Int> = each([label], [label, 0], [0, label], [])
   draft = Draft { ..sound(), is_big_endian: each(false, true) }.plus(typed(tag, kind, values))
-  expect is_thumbnail(draft.bytes())
+  expect thumbnails.is_thumbnail(draft.bytes())
     == (values.first() == label and kind is 1 | 3 | 4 | 6 | 8 | 9 | 16 | 17)
 }
 
@@ -161,7 +162,7 @@ test "a file that's cut short anywhere is damaged" {
 // What a command would say against the file, if anything.
 fn objection(file: [u8], is_for_marking: Bool) -> Text? {
   if is_for_marking {
-    refuse_thumbnail(file) catch problem { return "{problem}" }
+    thumbnails.refuse(file) catch problem { return "{problem}" }
   }
 
   _ = find_layout(file) catch problem { return "{problem}" }
@@ -180,7 +181,10 @@ test "a start is only refused as its whole file is" (
   var file = draft.bytes() + List.filled(200, u8(0))
   file[signature_size + Int(position)] = value
   for size in signature_size..=file.size {
-    check_start(file[..size], is_for_marking) catch problem {
+    {
+      if is_for_marking { thumbnails.refuse_by_start(file[..size]) }
+      refuse_bad_directory(file[..size])
+    } catch problem {
       expect objection(file, is_for_marking) == "{problem}"
     }
   }
