@@ -6,6 +6,7 @@ import ./header
 import ./notes
 import ./pairs { Threshold }
 import ./pgm
+import ./pgm_notes
 import ./thumbnails
 import ./tiff
 import ./tiff_notes
@@ -182,8 +183,7 @@ fn mark(name: cli.File, edit file: [u8], note: [u8]) -> Threshold {
     return threshold
   }
 
-  raster = find_raster(name, file)
-  threshold = notes.embed(edit file[raster.start..raster.end], raster.shape, note)
+  threshold = pgm_notes.embed(edit file, find_raster(name, file), note)
   proof pgm.pixels_decide_nothing(old file, file)
   threshold
 }
@@ -206,14 +206,7 @@ spec fn is_marked(marked: [u8], original: [u8], note: [u8]) -> Bool {
       and tiff_notes.is_marked(marked, original, layout, note)
   }
 
-  pgm.find_raster(original) returns raster
-    and raster.is_all_that_differs(marked, original)
-    and notes.is_marked(
-      marked[raster.start..raster.end],
-      original[raster.start..raster.end],
-      raster.shape,
-      note,
-    )
+  pgm.find_raster(original) returns raster and pgm_notes.is_marked(marked, original, raster, note)
 }
 
 fn extract(marked: cli.File, options: Extract) {
@@ -321,20 +314,10 @@ fn unmark(name: cli.File, edit file: [u8]) -> List<u8> {
     return note
   }
 
-  if has_impossible_shape(file) { fail altered(name) }
-  raster = find_raster(name, file)
-  note = notes.extract(edit file[raster.start..raster.end], raster.shape)
+  if pgm_notes.has_impossible_shape(file) { fail altered(name) }
+  note = pgm_notes.extract(edit file, find_raster(name, file))
   proof pgm.pixels_decide_nothing(old file, file)
   note
-}
-
-// Whether a PGM that was marked with its shape now has one that leaves no checksum to test,
-// since it has more pixels than the file does, or too few for a note's header.
-fn has_impossible_shape(file: [u8]) -> Bool {
-  start = pgm.find_start(file) else return false
-  if header.find(file[start..])?.format != header.Format.with_shape { return false }
-  raster = pgm.find_raster(file) catch _ { return true }
-  raster.end - raster.start < header.pixel_count
 }
 
 fn altered(name: cli.File) -> Failure {
@@ -436,8 +419,8 @@ fn refuse_by_start(name: cli.File, start: [u8]) {
   if start.size < tiff.signature_size { return }
   if tiff.has_signature(start) {
     tiff.refuse_bad_directory(start) catch problem { fail Failure.bad_input("{name}: {problem}") }
-  } else if not may_be_altered(start) {
-    pgm.refuse_bad_header(start) catch problem {
+  } else {
+    pgm_notes.refuse_unless_altered(start) catch problem {
       fail Failure.bad_input("{name}: {problem.message}")
     }
   }
@@ -451,12 +434,6 @@ spec fn is_accepted(file: [u8]) -> Bool {
   } else {
     pgm.find_raster(file) returns _
   }
-}
-
-// Whether a PGM that starts like this could turn out to have been marked, and given a bad shape.
-fn may_be_altered(start: [u8]) -> Bool {
-  pgm.find_start(start) is some(at)
-    and (start.size - at < header.pixel_count or has_impossible_shape(start))
 }
 
 fn read(name: cli.File) -> List<u8> {
