@@ -4,9 +4,8 @@ import io
 import system
 import ./header
 import ./notes
-import ./pairs { Threshold }
 import ./pgm
-import ./pgm_notes
+import ./pictures { is_marked, is_read_alike, mark, remove_note, unmark }
 import ./thumbnails
 import ./tiff
 import ./tiff_notes
@@ -61,7 +60,7 @@ fn embed(picture: cli.File, marked: cli.File, options: Embed) {
     last read_note returned note
       and last read_picture(picture) returned file
       and if options.replace and unmark returned _ {
-        any unmark(_, restored) returned _ { is_marked(saved, restored, note) }
+        any unmark(restored) returned _ { is_marked(saved, restored, note) }
       } else {
         is_marked(saved, file, note)
       }
@@ -70,21 +69,21 @@ fn embed(picture: cli.File, marked: cli.File, options: Embed) {
   // Replacing is restoring once and then marking, with nothing in between. Only a picture that
   // holds no note skips the first step.
   claim unmark.calls.size <= 1 and mark.calls.size <= 1
-  claim before unmark(_, bytes) {
+  claim before unmark(bytes) {
     options.replace and last read_picture(picture) returned file and bytes == file
   }
 
-  claim before mark(_, bytes, _) {
+  claim before mark(bytes, _) {
     last read_picture(picture) returned file
       and if options.replace and not (unmark failed notes.Unreadable.no_note) {
-        any unmark(_, restored) returned _ { bytes == restored }
+        any unmark(restored) returned _ { bytes == restored }
       } else {
         bytes == file
       }
   }
 
   claim before io.save_new(_, saved) {
-    any mark(_, bytes, _) returned _ { saved == bytes }
+    any mark(bytes, _) returned _ { saved == bytes }
   }
 
   // A correction never leaves a picture with an empty note.
@@ -93,12 +92,12 @@ fn embed(picture: cli.File, marked: cli.File, options: Embed) {
   }
 
   // It never marks over a note that failed its check, and doesn't refuse a picture for having none.
-  claim before mark(_, _, _) { notes.extract never failed notes.Unreadable.damaged }
+  claim before mark(_, _) { notes.extract never failed notes.Unreadable.damaged }
   claim after unmark failed notes.Unreadable.no_note { mark called }
   claim after unmark returned _ { mark called }
 
   // A replaced note leaves no trace: marking is given the file from before that note went in.
-  claim before mark(_, bytes, _) {
+  claim before mark(bytes, _) {
     last read_picture(picture) returned file
       and if options.replace {
         every original: List<u8> {
@@ -137,8 +136,8 @@ fn embed(picture: cli.File, marked: cli.File, options: Embed) {
   }
 
   var file = read_photograph(picture)
-  removed = if options.replace { remove_note(picture, edit file) } else { none }
-  threshold = mark(picture, edit file, note) catch notes.WontFit { room } {
+  removed = if options.replace { remove_note(edit file) } else { none }
+  threshold = mark(edit file, note) catch notes.WontFit { room } {
     fail Failure.refused("the note won't fit: {describe_room(note.size, room)}")
   }
 
@@ -150,63 +149,6 @@ fn embed(picture: cli.File, marked: cli.File, options: Embed) {
   }
 
   print("embedded {note.size.with_noun("byte", "bytes")} at threshold {threshold}\n")
-}
-
-// Restores the file as `extract` does, and returns the size of the note that it held, if any.
-fn remove_note(name: cli.File, edit file: [u8]) -> Size? {
-  claim every original: List<u8> {
-    every note: List<u8> {
-      if is_marked(old file, original, note) {
-        succeeds and result == note.size and file == original
-      }
-    }
-  }
-
-  note = unmark(name, edit file) catch notes.Unreadable(reason) {
-    match reason {
-      :no_note => return none
-      :damaged => fail altered(name)
-    }
-  }
-
-  note.size
-}
-
-fn mark(name: cli.File, edit file: [u8], note: [u8]) -> Threshold {
-  claim if succeeds {
-    is_marked(file, old file, note) and is_read_alike(file, old file)
-  }
-
-  if tiff.has_signature(file) {
-    threshold = tiff_notes.embed(edit file, find_layout(name, file), note)
-    proof tiff.pixels_decide_nothing(old file, file)
-    return threshold
-  }
-
-  threshold = pgm_notes.embed(edit file, find_raster(name, file), note)
-  proof pgm.pixels_decide_nothing(old file, file)
-  threshold
-}
-
-spec fn is_read_alike(a: [u8], b: [u8]) -> Bool {
-  require a.size <= Size.max_items(), b.size <= Size.max_items()
-
-  tiff.has_signature(a) == tiff.has_signature(b)
-    and if tiff.has_signature(b) {
-      tiff.find_layout(a) returns found and tiff.find_layout(b) returns layout and found == layout
-    } else {
-      pgm.find_raster(a) returns found and pgm.find_raster(b) returns raster and found == raster
-    }
-}
-
-// Whether the marked file is the original, with this note in its pixels and no other change.
-spec fn is_marked(marked: [u8], original: [u8], note: [u8]) -> Bool {
-  if tiff.has_signature(original) {
-    return tiff.find_layout(original) returns layout
-      and tiff_notes.is_marked(marked, original, layout, note)
-  }
-
-  pgm.find_raster(original) returns raster and pgm_notes.is_marked(marked, original, raster, note)
 }
 
 fn extract(marked: cli.File, options: Extract) {
@@ -265,10 +207,10 @@ fn extract(marked: cli.File, options: Extract) {
   }
 
   // It restores by the same step that replacing takes.
-  claim before unmark(_, bytes) { last read_picture(marked) returned file and bytes == file }
+  claim before unmark(bytes) { last read_picture(marked) returned file and bytes == file }
   claim unmark.calls.size <= 1
   claim before io.save_new(_, saved) {
-    any unmark(_, restored) returned _ { saved == restored }
+    any unmark(restored) returned _ { saved == restored }
   }
 
   // A run that succeeds has printed the note once, and saved the original where it was asked to.
@@ -276,52 +218,10 @@ fn extract(marked: cli.File, options: Extract) {
   claim before io.save_new(path, _) { options.restore is some(name) and path == name.path() }
   claim if succeeds and options.restore is not none { io.save_new returned _ }
 
-  var file = read_picture(marked, start => refuse_by_start(marked, start))
-  note = unmark(marked, edit file) catch notes.Unreadable(reason) {
-    fail match reason {
-      :no_note => Failure.refused("{marked}: it holds no note")
-      :damaged => altered(marked)
-    }
-  }
-
+  var file = read_picture(marked, pictures.refuse_by_start)
+  note = unmark(edit file)
   if options.restore is some(original) { save(original, file) }
   print(note)
-}
-
-fn unmark(name: cli.File, edit file: [u8]) -> List<u8> {
-  claim every original: List<u8> {
-    every note: List<u8> {
-      if is_marked(old file, original, note) { succeeds and result == note and file == original }
-    }
-  }
-
-  claim if succeeds { is_read_alike(file, old file) }
-  claim if fails notes.Unreadable.no_note { file == old file }
-
-  // A marked file's pixels are found where its original's were.
-  prove every original: List<u8> {
-    every note: List<u8> {
-      if is_marked(file, original, note) { is_read_alike(file, original) }
-    }
-  } by {
-    tiff.pixels_decide_nothing(original, file)
-    pgm.pixels_decide_nothing(original, file)
-  }
-
-  if tiff.has_signature(file) {
-    note = tiff_notes.extract(edit file, find_layout(name, file))
-    proof tiff.pixels_decide_nothing(old file, file)
-    return note
-  }
-
-  if pgm_notes.has_impossible_shape(file) { fail altered(name) }
-  note = pgm_notes.extract(edit file, find_raster(name, file))
-  proof pgm.pixels_decide_nothing(old file, file)
-  note
-}
-
-fn altered(name: cli.File) -> Failure {
-  :refused("{name}: it has been altered since it was marked")
 }
 
 fn describe_room(note_size: Size, room: Size?) -> Text {
@@ -346,29 +246,17 @@ fn read_note(options: Embed) -> List<u8> {
   read(options.note_file else panic("the options have one kind of note"))
 }
 
-fn find_raster(name: cli.File, file: [u8]) -> pgm.Raster {
-  pgm.find_raster(file) catch problem { fail Failure.bad_input("{name}: {problem.message}") }
-}
-
-fn find_layout(name: cli.File, file: [u8]) -> tiff.Layout {
-  tiff.find_layout(file) catch problem { fail Failure.bad_input("{name}: {problem}") }
-}
-
 // Reads a picture that's to be marked, so it mustn't be a thumbnail.
 fn read_photograph(name: cli.File) -> List<u8> {
-  {
-    // A thumbnail is looked for first, so that it's named whatever else is wrong with it.
-    file = read_picture(name, start => {
-      thumbnails.refuse_by_start(start)
-      refuse_by_start(name, start)
-    })
+  // A thumbnail is looked for first, so that it's named whatever else is wrong with it.
+  file = read_picture(name, start => {
+    thumbnails.refuse_by_start(start)
+    pictures.refuse_by_start(start)
+  })
 
-    // Its tags may have been too far into the file for that.
-    thumbnails.refuse(file)
-    file
-  } catch tiff.Unsupported(problem) {
-    fail Failure.bad_input("{name}: {problem}")
-  }
+  // Its tags may have been too far into the file for that.
+  thumbnails.refuse(file)
+  file
 }
 
 // How far a picture is read before all of it is. A header that runs past this is checked later.
@@ -404,38 +292,6 @@ fn read_picture<E>(name: cli.File, look: fn([u8]) fails E) -> List<u8> {
   }
 }
 
-// Refuses a file by its first bytes, if it would be refused in the same way whatever follows them.
-fn refuse_by_start(name: cli.File, start: [u8]) {
-  // No picture that the readers accept is refused here, wherever its start ends.
-  claim every file: List<u8> {
-    if file.starts_with(start) and is_accepted(file) { succeeds }
-  } by {
-    if tiff.signature_size <= start.size and file.starts_with(start) {
-      tiff.good_start_passes(file, start.size)
-      pgm.good_start_passes(file, start.size)
-    }
-  }
-
-  if start.size < tiff.signature_size { return }
-  if tiff.has_signature(start) {
-    tiff.refuse_bad_directory(start) catch problem { fail Failure.bad_input("{name}: {problem}") }
-  } else {
-    pgm_notes.refuse_unless_altered(start) catch problem {
-      fail Failure.bad_input("{name}: {problem.message}")
-    }
-  }
-}
-
-spec fn is_accepted(file: [u8]) -> Bool {
-  require file.size <= Size.max_items()
-
-  if tiff.has_signature(file) {
-    tiff.find_layout(file) returns _
-  } else {
-    pgm.find_raster(file) returns _
-  }
-}
-
 fn read(name: cli.File) -> List<u8> {
   claim if succeeds {
     last io.read(path, _) returned file and path == name.path() and result == file
@@ -461,10 +317,27 @@ fn print(bytes: [u8]) {
   io.write_stdout(bytes) catch e { fail Failure.write_failed("output was lost: {e.unquoted()}") }
 }
 
-fn run(command: Command) {
-  match command {
-    :embed(picture, marked, options) => embed(picture, marked, options)
-    :extract(marked, options) => extract(marked, options)
+// Runs the command. Whatever is found wrong with its picture becomes a Failure here.
+fn run(command: Command) fails Failure {
+  name = command.picture()
+  {
+    match command {
+      :embed(picture, marked, options) => embed(picture, marked, options)
+      :extract(marked, options) => extract(marked, options)
+    }
+  } catch problem {
+    fail match problem {
+      Failure(failure) => failure
+      notes.Unreadable(:no_note) => :refused("{name}: it holds no note")
+      notes.Unreadable(:damaged) => :refused("{name}: it has been altered since it was marked")
+      else => :bad_input("{name}: {problem}")
+    }
+  }
+}
+
+fn Command.picture(self) -> read cli.File {
+  match self {
+    :embed(picture, _, _) | :extract(picture, _) => picture
   }
 }
 

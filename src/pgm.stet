@@ -18,16 +18,22 @@ pub spec fn Raster.is_all_that_differs(self, a: [u8], b: [u8]) -> Bool {
 
 // A header that's cut off is just a damaged one to the user. It's a case of its own for
 // `refuse_bad_header`, which may only have been given a part of a good one.
-pub table Problem | message: LogLine {
-  not_pgm         | "it isn't a binary PGM picture (P5) or a TIFF"
+pub table Problem | message: Str {
+  not_pgm         | "it isn't a binary PGM picture (P5)"
   bad_header      | "its PGM header is damaged"
   cut_header      | "its PGM header is damaged"
   not_8_bit       | "only 8-bit pictures, with 255 as white, are supported"
   truncated       | "it has fewer pixels than its header says"
 }
 
+Problem is Shown {
+  fn text(self) -> Text { @message }
+}
+
 const whitespace = ascii_set(" \t\n\r\u{b}\u{c}")
 const digits = ascii_set("0123456789")
+
+pub fn has_signature(file: [u8]) -> Bool { file.starts_with("P5") }
 
 pub fn find_raster(file: [u8]) -> Raster fails Problem {
   claim if succeeds { result.start < result.end <= file.size }
@@ -61,7 +67,7 @@ pub fn find_start(file: [u8]) -> Size? {
 data Head { width: Size?, height: Size?, white: Size?, size: Size }
 
 fn read_head(file: [u8]) -> Head fails Problem {
-  if not file.starts_with("P5") { fail :not_pgm }
+  if not has_signature(file) { fail :not_pgm }
   (width, after_width) = read_number(file, after_separator(file, 2))
   (height, after_height) = read_number(file, after_width)
   (white, size) = read_number(file, after_height)
