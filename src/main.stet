@@ -2,13 +2,9 @@
 import cli
 import io
 import system
-import ./header
 import ./notes
-import ./pgm
-import ./pictures { is_marked, is_read_alike, mark, remove_note, unmark }
+import ./pictures { mark, remove_note, unmark }
 import ./thumbnails
-import ./tiff
-import ./tiff_notes
 
 // No file is replaced or removed.
 claim never uses files except [files.read, io.save_new]
@@ -46,87 +42,48 @@ Extract is cli.Cli { restore as "--restore FILE" }
 type Failure = refused(Text) | bad_input(Text) | write_failed(Text)
 
 fn embed(picture: cli.File, marked: cli.File, options: Embed) {
-  // Nothing is written unless the note went in.
-  claim before io.save_new(_, _) { notes.embed returned _ }
-
-  // A thumbnail is never marked.
-  claim before io.save_new(_, _) {
-    last read_picture(picture) returned file and not thumbnails.is_thumbnail(file)
+  // Only --replace takes a note out, and it's from the picture that was read.
+  claim before remove_note(bytes) {
+    options.replace and last read_photograph(picture) returned file and bytes == file
   }
 
-  // What's written is the picture that was read, less any note that was taken out, with the new
-  // note and its shape in its pixels.
-  claim before io.save_new(_, saved) {
+  // The note that was given goes into what that left, or else into the picture as it was read.
+  claim before mark(bytes, given) {
     last read_note returned note
-      and last read_picture(picture) returned file
-      and if options.replace and unmark returned _ {
-        any unmark(restored) returned _ { is_marked(saved, restored, note) }
+      and given == note
+      and if options.replace {
+        any remove_note(left) returned _ { bytes == left }
       } else {
-        is_marked(saved, file, note)
+        last read_photograph(picture) returned file and bytes == file
       }
   }
 
-  // Replacing is restoring once and then marking, with nothing in between. Only a picture that
-  // holds no note skips the first step.
-  claim unmark.calls.size <= 1 and mark.calls.size <= 1
-  claim before unmark(bytes) {
-    options.replace and last read_picture(picture) returned file and bytes == file
-  }
-
-  claim before mark(bytes, _) {
-    last read_picture(picture) returned file
-      and if options.replace and not (unmark failed notes.Unreadable.no_note) {
-        any unmark(restored) returned _ { bytes == restored }
-      } else {
-        bytes == file
-      }
-  }
-
-  claim before io.save_new(_, saved) {
-    any mark(bytes, _) returned _ { saved == bytes }
-  }
+  // Each step is taken once, and a correction doesn't stop between them.
+  claim remove_note.calls.size <= 1 and mark.calls.size <= 1
+  claim after remove_note returned _ { mark called }
 
   // A correction never leaves a picture with an empty note.
-  claim before io.save_new(_, _) {
-    last read_note returned note and if options.replace { note.size > 0 }
+  claim before mark(_, note) {
+    if options.replace { note.size > 0 }
   }
 
-  // It never marks over a note that failed its check, and doesn't refuse a picture for having none.
-  claim before mark(_, _) { notes.extract never failed notes.Unreadable.damaged }
-  claim after unmark failed notes.Unreadable.no_note { mark called }
-  claim after unmark returned _ { mark called }
-
-  // A replaced note leaves no trace: marking is given the file from before that note went in.
-  claim before mark(bytes, _) {
-    last read_picture(picture) returned file
-      and if options.replace {
-        every original: List<u8> {
-          every wrong: List<u8> {
-            if is_marked(file, original, wrong) { bytes == original }
-          }
-        }
-      }
+  // Only the marked file is saved, under the name that was given.
+  claim before io.save_new(path, saved) {
+    path == marked.path() and any mark(bytes, _) returned _ { saved == bytes }
   }
 
-  // Whatever marking did to the pixels, they'll be found in the same place and shape.
-  claim before io.save_new(_, saved) {
-    last read_picture(picture) returned file and is_read_alike(saved, file)
-  }
-
-  // It goes under the name that was given, and a run that succeeds has saved it.
-  claim before io.save_new(path, _) { path == marked.path() }
-  claim if succeeds { io.save_new returned _ }
-
-  // Nothing is reported until then.
+  // Nothing is reported until it's saved, and a run that succeeds has saved it.
   claim before io.write_stdout(_) { io.save_new returned _ }
+  claim if succeeds { io.save_new returned _ }
 
   // A correction's first words say whether an old note came out.
   claim if succeeds and options.replace {
     io.printed() is some(report)
-      and if unmark returned _ {
-        report.starts_with("removed a note of ")
-      } else {
+      and last remove_note returned removed
+      and if removed is none {
         report.starts_with("found no note to remove\n")
+      } else {
+        report.starts_with("removed a note of ")
       }
   }
 
@@ -152,70 +109,22 @@ fn embed(picture: cli.File, marked: cli.File, options: Embed) {
 }
 
 fn extract(marked: cli.File, options: Extract) {
-  // Nothing is written or printed unless a note came out, which takes a matching checksum.
-  claim before io.save_new(_, _) { notes.extract returned _ }
-  claim before io.write_stdout(printed) {
-    last read_picture(marked) returned file
-      and if tiff.has_signature(file) {
-        last tiff_notes.extract returned note and printed == note
-      } else {
-        last notes.extract<u8> returned note and printed == note
-      }
-  }
-
-  // The note is taken from the pixels of the PGM that was read, and checked against its shape.
-  claim before notes.extract<u8>(pixels, shape) {
-    last read_picture(marked) returned file
-      and (tiff.has_signature(file)
-        or (last pgm.find_raster(file) returned raster
-          and file.slice(raster.start, raster.end) == pixels
-          and shape == raster.shape))
-  }
-
-  // What's written is the PGM that was read, with the pixels that were restored.
-  claim before io.save_new(_, saved) {
-    last read_picture(marked) returned file
-      and (tiff.has_signature(file)
-        or (last pgm.find_raster(file) returned raster
-          and raster.is_all_that_differs(saved, file)
-          and any notes.extract<u8>(restored, _) returned _ {
-            saved[raster.start..raster.end] == restored
-          }))
-  }
-
-  // The same goes for a TIFF, whose pixels `tiff_notes.extract` finds and puts back.
-  claim before tiff_notes.extract(bytes, layout) {
-    last read_picture(marked) returned file and bytes == file and tiff.find_layout(file) == layout
-  }
-
-  claim before io.save_new(_, saved) {
-    last read_picture(marked) returned file
-      and if tiff.has_signature(file) {
-        any tiff_notes.extract(restored, _) returned _ { saved == restored }
-      }
-  }
-
-  claim after read_picture(_, _) returned file {
-    if tiff.has_signature(file) and tiff.find_layout(file) returns _ { tiff_notes.extract called }
-  }
-
-  // If a PGM has enough pixels for a note, nothing else decides whether it's refused.
-  claim after read_picture(_, _) returned file {
-    if pgm.find_raster(file) returns raster {
-      if raster.end - raster.start >= header.pixel_count { notes.extract called }
-    }
-  }
-
-  // It restores by the same step that replacing takes.
+  // The picture that was read is restored once, by the same step that replacing takes.
   claim before unmark(bytes) { last read_picture(marked) returned file and bytes == file }
+  claim after read_picture returned _ { unmark called }
   claim unmark.calls.size <= 1
-  claim before io.save_new(_, saved) {
-    any unmark(restored) returned _ { saved == restored }
+
+  // Only the restored file is saved, where it was asked for, and only its note is printed.
+  claim before io.save_new(path, saved) {
+    options.restore is some(name)
+      and path == name.path()
+      and any unmark(restored) returned _ { saved == restored }
   }
 
-  // A run that succeeds has printed the note once, and saved the original where it was asked to.
+  claim before io.write_stdout(printed) { last unmark returned note and printed == note }
+
+  // A run that succeeds has printed the note once, and saved the original if it was asked to.
   claim if succeeds { last unmark returned note and io.printed() == note }
-  claim before io.save_new(path, _) { options.restore is some(name) and path == name.path() }
   claim if succeeds and options.restore is not none { io.save_new returned _ }
 
   var file = read_picture(marked, pictures.refuse_by_start)
@@ -248,6 +157,10 @@ fn read_note(options: Embed) -> List<u8> {
 
 // Reads a picture that's to be marked, so it mustn't be a thumbnail.
 fn read_photograph(name: cli.File) -> List<u8> {
+  claim if succeeds {
+    last read_picture(name) returned file and result == file and not thumbnails.is_thumbnail(file)
+  }
+
   // A thumbnail is looked for first, so that it's named whatever else is wrong with it.
   file = read_picture(name, start => {
     thumbnails.refuse_by_start(start)

@@ -21,6 +21,19 @@ pub fn extract(edit file: [u8], raster: Raster) -> List<u8> fails Unreadable {
   claim raster.is_all_that_differs(file, old file)
   claim if fails :no_note { file == old file }
 
+  // In any file, the note and the restored pixels are what `notes.extract` makes of its pixels and
+  // shape, and nothing else decides whether it's refused.
+  claim before notes.extract<u8>(pixels, shape) {
+    (old file).slice(raster.start, raster.end) == pixels and shape == raster.shape
+  }
+
+  claim notes.extract called
+  claim if succeeds {
+    any notes.extract<u8>(restored, _) returned note {
+      result == note and file[raster.start..raster.end] == restored
+    }
+  }
+
   // Whatever file and note this one was made from, those are what come back.
   claim every original: List<u8> {
     every note: List<u8> {

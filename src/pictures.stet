@@ -2,6 +2,7 @@
 // between PGM and TIFF.
 must not panic
 
+import ./header
 import ./notes { Unreadable }
 import ./pairs { Threshold }
 import ./pgm
@@ -55,9 +56,11 @@ pub fn refuse_by_start(start: [u8]) {
 
 // Puts the note in the file's pixels, and returns the threshold that it took.
 pub fn mark(edit file: [u8], note: [u8]) -> Threshold {
-  claim if succeeds {
-    is_marked(file, old file, note) and is_read_alike(file, old file)
-  }
+  claim if succeeds { notes.embed returned _ }
+  claim if succeeds { is_marked(file, old file, note) }
+
+  // Whatever marking did to the pixels, they'll be found in the same place and shape.
+  claim if succeeds { is_read_alike(file, old file) }
 
   threshold = match find_pixels(file) {
     :pgm(raster) => pgm_notes.embed(edit file, raster, note)
@@ -70,10 +73,35 @@ pub fn mark(edit file: [u8], note: [u8]) -> Threshold {
 
 // Returns the file's latest note, and restores the pixels to what they were before it.
 pub fn unmark(edit file: [u8]) -> List<u8> {
+  // Whatever file and note this one was made from, those are what come back.
   claim every original: List<u8> {
     every note: List<u8> {
       if is_marked(old file, original, note) { succeeds and result == note and file == original }
     }
+  }
+
+  // Any file at all goes to the module for its kind, with the pixels that its reader found.
+  claim before pgm_notes.extract(bytes, raster) {
+    bytes == old file and find_pixels(old file) returns :pgm(found) and raster == found
+  }
+
+  claim before tiff_notes.extract(bytes, layout) {
+    bytes == old file and find_pixels(old file) returns :tiff(found) and layout == found
+  }
+
+  // Only one with too few pixels for a note can be refused without that.
+  claim if find_pixels(old file) returns place {
+    match place {
+      :pgm(raster) => pgm_notes.extract called or raster.end - raster.start < header.pixel_count
+      :tiff(_) => tiff_notes.extract called
+    }
+  }
+
+  // The note and the file are what that module gave, which takes a matching checksum.
+  claim if succeeds {
+    notes.extract returned _
+      and (any pgm_notes.extract(left, _) returned note { result == note and file == left }
+        or any tiff_notes.extract(left, _) returned note { result == note and file == left })
   }
 
   claim if succeeds { is_read_alike(file, old file) }
@@ -105,6 +133,21 @@ pub fn unmark(edit file: [u8]) -> List<u8> {
 
 // Restores the file if it holds a note, and returns that note's size.
 pub fn remove_note(edit file: [u8]) -> Size? {
+  // It restores once, and only fails if that does for another reason than finding no note.
+  claim before unmark(bytes) { bytes == old file }
+  claim unmark.calls.size <= 1
+  claim succeeds == (unmark returned _ or unmark failed Unreadable.no_note)
+  claim if succeeds {
+    match result {
+      some(size) => any unmark(restored) returned note { size == note.size and file == restored }
+      none => unmark failed Unreadable.no_note and file == old file
+    }
+  }
+
+  // A note that failed its check is never passed over.
+  claim if succeeds { notes.extract never failed Unreadable.damaged }
+
+  // A note leaves no trace: what's left is the file from before it went in.
   claim every original: List<u8> {
     every note: List<u8> {
       if is_marked(old file, original, note) {
