@@ -85,18 +85,8 @@ pub proof fn marking_is_reversible<P: Pixel>(pair: Pair<P>, threshold: Threshold
   claim marked.restored(threshold, marked.has_flag(threshold) and pair.is_stuck(threshold)) == pair
 }
 
-// Every small difference is put to use, unless it's close to black or white. Nothing calls this
-// lemma or the next, so they have to name the depths themselves.
-pub proof fn small_differences_carry(shallow: Pair<u8>, deep: Pair<u16>, threshold: Threshold) {
-  claim if is_midtone(shallow, threshold) {
-    shallow.can_carry(threshold) == is_small(shallow, threshold)
-  }
-
-  claim if is_midtone(deep, threshold) { deep.can_carry(threshold) == is_small(deep, threshold) }
-}
-
 // The claims about room count carriers and flags, so this says which pairs those are, at any
-// brightness, and without the code's tricks.
+// brightness, and without the code's tricks. Nothing calls it, so it has to name the depths itself.
 pub proof fn carriers_and_flags(shallow: Pair<u8>, deep: Pair<u16>, threshold: Threshold) {
   claim has_right_role(shallow, threshold) and has_right_role(deep, threshold)
 }
@@ -110,11 +100,6 @@ spec fn has_right_role<P: Pixel>(pair: Pair<P>, threshold: Threshold) -> Bool {
 
 spec fn is_small<P: Pixel>(pair: Pair<P>, threshold: Threshold) -> Bool {
   -threshold <= difference(pair) < threshold
-}
-
-spec fn is_midtone<P: Pixel>(pair: Pair<P>, threshold: Threshold) -> Bool {
-  2 * threshold <= pair.left.level() <= P.white().level() - 2 * threshold
-    and 2 * threshold <= pair.right.level() <= P.white().level() - 2 * threshold
 }
 
 // Whether two pixels with this pair's mean could be this far apart, without passing black or white.
