@@ -3,9 +3,8 @@
 # longest that fits, replaces each, and prints the times.
 import os
 import random
-import re
-import subprocess
-import time
+
+from runs import embed, find_room, read, run, write
 
 WIDTH, HEIGHT = 11_649, 8_741  # Both are odd, so pairs cross rows and a pixel is left over.
 rng = random.Random(1)
@@ -23,32 +22,8 @@ def picture():
     return b"P5\n%d %d\n255\n" % (WIDTH, HEIGHT) + b"".join(rng.choices(rows, k=HEIGHT))
 
 
-def write(name, data):
-    with open(name, "wb") as file:
-        file.write(data)
-
-
-def read(name):
-    with open(name, "rb") as file:
-        return file.read()
-
-
-def run(exit_code, arguments, piped=None):
-    start = time.monotonic()
-    command = [os.environ["PROGRAM"], *arguments.split()]
-    done = subprocess.run(command, input=piped, capture_output=True)
-    print(f"{time.monotonic() - start:.2f} s  {arguments}")
-    assert done.returncode == exit_code, (done.returncode, done.stderr)
-    return done
-
-
-def embed(exit_code, note):
-    write("note", note)
-    return run(exit_code, "embed dig.pgm marked.pgm --note-file note")
-
-
 def check_round_trip(note):
-    print(embed(0, note).stdout.decode(), end="")
+    print(embed(0, "dig.pgm", "marked.pgm", note).stdout.decode(), end="")
     assert run(0, "extract marked.pgm --restore back.pgm").stdout == note
     assert read("back.pgm") == original
     os.remove("back.pgm")
@@ -73,9 +48,6 @@ other_report = run(0, "embed dig.pgm other.pgm --note-file other").stdout
 assert run(0, "extract /dev/stdin", piped=read("other.pgm")).stdout == read("other")
 check_round_trip(b"SF 1042")
 
-refusal = embed(1, bytes(len(original) // 8)).stderr.decode()
-room = int(re.search(r"room for ([\d,]+)", refusal)[1].replace(",", ""))
+room = find_room("dig.pgm", too_many=len(original) // 8)
 assert room > len(original) // 24, room
-embed(1, bytes(room + 1))
-assert not os.path.exists("marked.pgm")
 check_round_trip(rng.randbytes(room))

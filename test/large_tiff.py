@@ -3,10 +3,9 @@
 # prints the times.
 import os
 import random
-import re
 import struct
-import subprocess
-import time
+
+from runs import embed, find_room, read, run, write
 
 rng = random.Random(1)
 
@@ -46,41 +45,14 @@ def tiff(width, height, order, other_tags):
     )
 
 
-def write(name, data):
-    with open(name, "wb") as file:
-        file.write(data)
-
-
-def read(name):
-    with open(name, "rb") as file:
-        return file.read()
-
-
-def run(exit_code, arguments):
-    start = time.monotonic()
-    command = [os.environ["PROGRAM"], *arguments.split()]
-    done = subprocess.run(command, capture_output=True, timeout=30)
-    print(f"{time.monotonic() - start:.2f} s  {arguments}")
-    assert done.returncode == exit_code, (done.returncode, done.stderr)
-    return done
-
-
-def embed(exit_code, note):
-    write("note", note)
-    return run(exit_code, "embed dig.tif marked.tif --note-file note")
-
-
 def check(width, height, order, other_tags):
     original = tiff(width, height, order, other_tags)
     write("dig.tif", original)
-    refusal = embed(1, bytes(width * height // 8)).stderr.decode()
-    room = int(re.search(r"room for ([\d,]+)", refusal)[1].replace(",", ""))
+    room = find_room("dig.tif", too_many=width * height // 8)
     assert room > width * height // 32, room
-    embed(1, bytes(room + 1))
-    assert not os.path.exists("marked.tif")
 
     note = rng.randbytes(room)
-    print(embed(0, note).stdout.decode(), end="")
+    print(embed(0, "dig.tif", "marked.tif", note).stdout.decode(), end="")
     marked, end = read("marked.tif"), 8 + 2 * width * height
     assert marked[:8] == original[:8] and marked[end:] == original[end:]
     assert run(0, "extract marked.tif --restore back.tif").stdout == note
