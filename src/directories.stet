@@ -37,6 +37,13 @@ inline fn Order.load(self, bytes: [u8], at: Size, size: u8) -> u64 {
   }
 }
 
+// There may be millions. It's inline so that each size gets a loop of its own.
+inline fn Order.load_all(self, bytes: [u8], size: u8) -> List<u32> {
+  require size is 1 | 2 | 4
+
+  List.filled_by(bytes.size / size, index => u32(@load(bytes, size * index, size)))
+}
+
 // `value` is none if it runs past the file's end.
 pub data Entry { tag: u16, kind: u16, span: Span, value: [u8]? }
 
@@ -96,9 +103,12 @@ table item_size(kind: u16) -> u8 {
 // since these numbers say which bytes get changed, and TIFF 6.0 allows them no other type.
 pub fn Entry.numbers(self, order: Order) -> List<u32>? {
   bytes = try @value
-  if not is_classic_unsigned(@kind) { return none }
-  size = item_size(@kind)
-  List.filled_by(bytes.size / size, index => u32(order.load(bytes, size * index, size)))
+  match @kind {
+    1 => order.load_all(bytes, 1)
+    3 => order.load_all(bytes, 2)
+    4 => order.load_all(bytes, 4)
+    else => none
+  }
 }
 
 // The first value, if it's any type of whole number. A signed one is read as if it weren't. It's
@@ -110,11 +120,8 @@ pub fn Entry.first_number(self, order: Order) -> u64? {
   if is_whole(@kind) and size <= bytes.size { order.load(bytes, 0, size) } else { none }
 }
 
-// BYTE, SHORT and LONG.
-fn is_classic_unsigned(kind: u16) -> Bool { kind is 1 | 3 | 4 }
-
-// Those, and SBYTE, SSHORT, SLONG, LONG8 and SLONG8.
-fn is_whole(kind: u16) -> Bool { is_classic_unsigned(kind) or kind is 6 | 8 | 9 | 16 | 17 }
+// BYTE, SHORT and LONG, their signed forms, and LONG8 and SLONG8.
+fn is_whole(kind: u16) -> Bool { kind is 1 | 3 | 4 | 6 | 8 | 9 | 16 | 17 }
 
 // Where the header, the directory and its tags' values are.
 pub fn Directory.spans(self) -> List<Span> {
