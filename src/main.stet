@@ -230,7 +230,8 @@ fn print(bytes: [u8]) {
   io.write_stdout(bytes) catch e { fail Failure.write_failed("output was lost: {e.unquoted()}") }
 }
 
-// Runs the command. Whatever is found wrong with its picture becomes a Failure here.
+// Runs the command. Whatever is found wrong with its picture becomes a Failure here. The last arm
+// takes all that `pictures.find_pixels` and `thumbnails.refuse` can fail with.
 fn run(command: Command) fails Failure {
   name = command.picture()
   {

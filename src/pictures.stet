@@ -80,7 +80,7 @@ pub fn unmark(edit file: [u8]) -> List<u8> {
     }
   }
 
-  // Any file at all goes to the module for its kind, with the pixels that its reader found.
+  // Marked or not, the file is handed to its kind's module with the pixels that its reader found.
   claim before pgm_notes.extract(bytes, raster) {
     bytes == old file and find_pixels(old file) returns :pgm(found) and raster == found
   }
@@ -89,7 +89,7 @@ pub fn unmark(edit file: [u8]) -> List<u8> {
     bytes == old file and find_pixels(old file) returns :tiff(found) and layout == found
   }
 
-  // Only one with too few pixels for a note can be refused without that.
+  // If its reader accepts it, it gets that far, unless it's a PGM with too few pixels for a note.
   claim if find_pixels(old file) returns place {
     match place {
       :pgm(raster) => pgm_notes.extract called or raster.end - raster.start < header.pixel_count
@@ -104,6 +104,7 @@ pub fn unmark(edit file: [u8]) -> List<u8> {
         or any tiff_notes.extract(left, _) returned note { result == note and file == left })
   }
 
+  // The pixels stay in the same place and shape, and a file with no note isn't touched.
   claim if succeeds { is_read_alike(file, old file) }
   claim if fails Unreadable.no_note { file == old file }
 
@@ -133,7 +134,7 @@ pub fn unmark(edit file: [u8]) -> List<u8> {
 
 // Restores the file if it holds a note, and returns that note's size.
 pub fn remove_note(edit file: [u8]) -> Size? {
-  // It restores once, and only fails if that does for another reason than finding no note.
+  // It restores the file once, just as `unmark` does, except that having no note isn't a failure.
   claim before unmark(bytes) { bytes == old file }
   claim unmark.calls.size <= 1
   claim succeeds == (unmark returned _ or unmark failed Unreadable.no_note)
