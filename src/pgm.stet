@@ -181,8 +181,10 @@ proof fn number_stays(a: [u8], b: [u8], size: Int, from: Size) {
     if number.1 <= size { read_number(b, from) == number }
   }
 
-  // Its digits start in the same place, and the same separator ends them.
+  // Its digits start in the same place.
   separators.digit_stays(a, b, size, from)
+
+  // The same separator ends them.
   if next_digit(a, from) is some(first) {
     separators.separator_stays(a, b, size, a.skip(first, digits))
   }

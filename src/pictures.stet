@@ -177,6 +177,7 @@ pub spec fn is_read_alike(a: [u8], b: [u8]) -> Bool {
 }
 
 proof fn marking_is_read_alike(marked: [u8], original: [u8], note: [u8]) {
+  require marked.size <= Size.max_items(), original.size <= Size.max_items()
   claim if is_marked(marked, original, note) { is_read_alike(marked, original) }
 
   pgm.pixels_decide_nothing(original, marked)

@@ -66,8 +66,6 @@ pub proof fn both_come_back<P: Pixel>(hiding: Hiding<P>, found: [u8], restored: 
   // The plan had a carrier for every flag, so all of them follow the payload.
   prove every at in 0..count(original, threshold, :needs_flag, hiding.end()) {
     bit_at(found[size..], at) == bit_at(flags, at)
-  } by {
-    prove bit_at(found, 8 * size + at) == bit_at(payload + flags, 8 * size + at)
   }
 
   counting.counts_only_grow(original, threshold, :needs_flag, hiding.end())

@@ -159,6 +159,8 @@ simd fn read_stream<P: Pixel>(
   for index in 0..block_count(pixels) {
     invariant has_collected(stream, pixels, threshold, :is_carrier, :bit, lanes * index)
     invariant spare_bits == counting.marked_spare_bits(pixels, threshold, index)
+
+    // No earlier block completed the payload.
     invariant every blocks in 1..=index {
       counting.marked_spare_bits(pixels, threshold, blocks) < 8 * payload_size
     }
